@@ -1,0 +1,71 @@
+// Writes values in the forms of RFC 5545, section 3.3.
+
+// Whether iCalendar can hold this text. It has no escape for a control character, other than a line
+// break, and allows only the tab as it is.
+pub fn is_writable(text: Str) -> Bool {
+  text.bytes.all(byte => byte is '\t' | '\n' | '\r' or (byte >= ' ' and byte != 0x7f))
+}
+
+// Returns a TEXT value. Every kind of line break becomes \n.
+pub fn text(value: Str) -> Text {
+  claim not result.bytes.has('\r') and not result.bytes.has('\n')
+  claim if not value.bytes.has('\r') { read_text(result.bytes) == value.bytes }
+
+  plain = with_line_feeds(value)
+  var out = List<u8>()
+  for at, byte in plain.bytes {
+    invariant out == escaped(plain.bytes[..at])
+
+    match byte {
+      '\n' => out.extend(`\n`)
+      '\\' | ';' | ',' => out.extend(['\\', byte])
+      else => out.push(byte)
+    }
+  }
+
+  proof reads_back(plain.bytes, [])
+  out.into_text() else panic("escaping changes only ASCII characters")
+}
+
+// Returns a parameter's value in quotes, with the escapes of RFC 6868.
+pub fn parameter(value: Str) -> Text {
+  claim not result.bytes.has('\r') and not result.bytes.has('\n')
+  claim result.size >= 2 and not result.bytes[1..result.size - 1].has('"')
+
+  inside = with_line_feeds(value).replace("^", "^^").replace("\n", "^n").replace("\"", "^'")
+  "\"{inside}\""
+}
+
+fn with_line_feeds(value: Str) -> Text {
+  claim not result.bytes.has('\r')
+  claim if not value.bytes.has('\r') { result == value }
+
+  if not value.has('\r') { return value }
+  value.replace("\r\n", "\n").replace("\r", "\n")
+}
+
+// What a calendar app makes of a TEXT value. A bare comma or semicolon ends it.
+pub spec fn read_text(wire: [u8]) -> [u8] {
+  first = wire.first() else return []
+  if first is ',' | ';' { return [] }
+  if first != '\\' or wire.size < 2 { return [first] + read_text(wire[1..]) }
+  [if wire[1] is 'n' | 'N' { '\n' } else { wire[1] }] + read_text(wire[2..])
+}
+
+spec fn escaped(bytes: [u8]) -> [u8] {
+  claim not result.has('\n')
+  claim if not bytes.has('\r') { not result.has('\r') }
+
+  last = bytes.last() else return []
+  escaped(bytes[..bytes.size - 1]) + match last {
+    '\n' => ['\\', 'n']
+    '\\' | ';' | ',' => ['\\', last]
+    else => [last]
+  }
+}
+
+proof fn reads_back(bytes: [u8], rest: [u8]) {
+  claim read_text(escaped(bytes) + rest) == bytes + read_text(rest)
+
+  if bytes.last() is some(last) { reads_back(bytes[..bytes.size - 1], escaped([last]) + rest) }
+}

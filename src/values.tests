@@ -1,0 +1,15 @@
+test "text is escaped" {
+  expect text(`Tea, cake; C:\new`) == `Tea\, cake\; C:\\new`
+  expect text("a\nb\r\nc\rd") == `a\nb\nc\nd`
+  expect text("\"Café\"\t🧘") == "\"Café\"\t🧘"
+}
+
+test "a parameter is quoted, and can't end its quotes" {
+  expect parameter("Lee, Ann: PhD; MD") == `"Lee, Ann: PhD; MD"`
+  expect parameter("\"Bo\" ^n\r\nLi") == `"^'Bo^' ^^n^nLi"`
+}
+
+test "only tabs and line breaks are writable among the control characters" {
+  expect is_writable("a\t\r\n é~")
+  expect not is_writable("a{Char(each(u8(0), 8, 11, 27, 31, 127))}")
+}

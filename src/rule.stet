@@ -120,10 +120,25 @@ pub fn Pattern.period_of(self, day: DayNumber) -> Int {
   }
 }
 
+// Returns the first and last day of a period that `period_of` has numbered.
+pub fn Pattern.bounds_of(self, period: Int) -> (Int, Int) {
+  match self {
+    :daily => (period, period)
+    :weekly(weekly) => {
+      first = period * 7 + weekly.week_start + sunday_zero
+      (first, first + 6)
+    }
+    :monthly_by_date(_) | :monthly_by_weekday(_) => {
+      month = time.YearMonth { year: period / 12, month: period % 12 + 1 }
+      (month.first_day().day_number(), month.last_day().day_number())
+    }
+  }
+}
+
 // Weeks are counted from 4 January 1970, which was a Sunday.
 const sunday_zero = 3
 
-fn weekday_of(day: DayNumber) -> Weekday { (day - sunday_zero - 1).floor_mod(7) + 1 }
+pub fn weekday_of(day: DayNumber) -> Weekday { (day - sunday_zero - 1).floor_mod(7) + 1 }
 
 fn days_left_in_month(date: Date) -> Int { time.days_in_month(date.year, date.month) - date.day }
 

@@ -1,0 +1,51 @@
+import ./helpers { at }
+
+// Describes the best recurrence for some dates in 2027, which are at 18:00 unless they say
+// otherwise. An added date has a + before it, and an excluded one a -.
+fn found(dates: Str) -> Text {
+  starts =
+    dates.words().map(date => at(if date.has('T') { "2027-{date}" } else { "2027-{date}T18:00" }))
+  best = best_recurrence(starts)
+  added = best.added.map(start => " +{short(start)}").join("")
+  excluded = best.excluded.map(start => " -{short(start)}").join("")
+  "{best.rule.parts()} {best.rule.days().size} from {short(best.first())}{added}{excluded}"
+}
+
+fn short(start: LocalTime) -> Text {
+  "{start.date.month.zero_pad(2)}-{start.date.day.zero_pad(2)}"
+}
+
+test "a regular series has no exceptions" {
+  expect found("01-04 01-05 01-06 01-07") == "FREQ=DAILY 4 from 01-04"
+  expect found("01-01 02-15 04-01") == "FREQ=DAILY;INTERVAL=45 3 from 01-01"
+  expect found("01-05 01-12 01-19") == "FREQ=WEEKLY;BYDAY=TU 3 from 01-05"
+  expect found("01-07 01-11 01-14 01-18") == "FREQ=WEEKLY;BYDAY=MO,TH 4 from 01-07"
+}
+
+test "a fortnightly Sunday and Monday need a week that starts on Sunday" {
+  expect found("01-03 01-04 01-17 01-18 01-31 02-01")
+    == "FREQ=WEEKLY;INTERVAL=2;BYDAY=MO,SU;WKST=SU 6 from 01-03"
+}
+
+test "a holiday is excluded" {
+  expect found("01-05 01-12 01-26 02-02") == "FREQ=WEEKLY;BYDAY=TU 5 from 01-05 -01-19"
+}
+
+test "an odd session before or long after the course doesn't stretch its rule" {
+  expect found("01-02 01-12 01-19 01-26 02-02 06-01")
+    == "FREQ=WEEKLY;BYDAY=TU 4 from 01-12 +01-02 +06-01"
+}
+
+test "a session at another time is added" {
+  expect found("01-05T09:00 01-05 01-12 01-19T19:00 01-26 02-02")
+    == "FREQ=WEEKLY;BYDAY=TU 5 from 01-05 +01-05 +01-19 -01-19"
+}
+
+test "an exclusion wins a tie with an addition" {
+  expect found("01-05 01-12 01-19 02-02") == "FREQ=WEEKLY;BYDAY=TU 5 from 01-05 -01-26"
+}
+
+test "with no pattern, the rule gives just the first start" {
+  expect found("01-05") == "FREQ=DAILY 1 from 01-05"
+  expect found("01-05T09:00 01-12T10:00") == "FREQ=DAILY 1 from 01-05 +01-12"
+}

@@ -1,13 +1,20 @@
 // The patterns that the search tries.
-import time { DayNumber }
-import ./rule { Interval, Pattern, Weekly }
+import time { Date, DayNumber }
+import ./rule { ByDate, ByWeekday, Interval, Pattern, Weekday, Weekly, final }
 
 // Lists the patterns that could suit these days, with those that read best first. It leaves out any
-// that names a weekday with no session, since it would do as well without that one.
+// that names a day with no session, since it would do as well without that one.
 pub fn patterns_for(days: [DayNumber]) -> List<Pattern> {
-  var weekdays = days.map(rule.weekday_of).sorted()
-  weekdays.dedup()
+  weekdays = unique_sorted(days.map(rule.weekday_of))
+  patterns =
+    weekly(weekdays) + by_date(days) + weekdays.flat_map(weekday => by_weekday(days, weekday))
 
+  // The sort is stable, so "weekly" stays ahead of "every 7 days".
+  (patterns + [Pattern.daily]).sorted_by(days_per_period)
+}
+
+// Any set of weekdays.
+fn weekly(weekdays: [Weekday]) -> List<Pattern> {
   var patterns = List<Pattern>()
   for chosen in subsets(weekdays) {
     patterns.push(:weekly(Weekly { weekdays: chosen }))
@@ -18,10 +25,30 @@ pub fn patterns_for(days: [DayNumber]) -> List<Pattern> {
     }
   }
 
-  patterns.push(:daily)
+  patterns
+}
 
-  // The sort is stable, so "weekly" stays ahead of "every 7 days".
-  patterns.sorted_by(days_per_period)
+// One or two dates of the month, such as the 15th and the last.
+fn by_date(days: [DayNumber]) -> List<Pattern> {
+  var dates = unique_sorted(days.map(day => Int(Date.from_day_number(day).day)))
+  month_end: Pattern = :monthly_by_date(ByDate { dates: [final] })
+
+  // "The last day" goes ahead of the dates that some months lack.
+  if days.any(day => month_end.picks(day)) { dates.insert(dates.count(date => date <= 28), final) }
+
+  ones_and_pairs(dates).map(chosen => Pattern.monthly_by_date(ByDate { dates: chosen }))
+}
+
+// One or two of a weekday's places in the month, such as the first and third Tuesday. With three, a
+// weekly class that skips a holiday would be shown as a monthly one.
+fn by_weekday(days: [DayNumber], weekday: Weekday) -> List<Pattern> {
+  places = [1, 2, 3, 4, final, 5].filter(ordinal => {
+    alone: Pattern = :monthly_by_weekday(ByWeekday { ordinals: [ordinal], weekday })
+    days.any(day => alone.picks(day))
+  })
+
+  ones_and_pairs(places)
+    .map(ordinals => Pattern.monthly_by_weekday(ByWeekday { ordinals, weekday }))
 }
 
 // A pattern has to come round at least once a year.
@@ -51,4 +78,20 @@ fn subsets<T: Copy + Owned>(items: [T]) -> List<List<T>> {
   }
 
   found
+}
+
+fn ones_and_pairs(items: [Int]) -> List<List<Int>> {
+  var found = List<List<Int>>()
+  for at, item in items {
+    found.push([item])
+    for later in items[at + 1..] { found.push([item, later]) }
+  }
+
+  found
+}
+
+fn unique_sorted<T: Copy + Owned + Ordered>(items: [T]) -> List<T> {
+  var sorted = items.sorted()
+  sorted.dedup()
+  sorted
 }

@@ -49,3 +49,21 @@ test "with no pattern, the rule gives just the first start" {
   expect found("01-05") == "FREQ=DAILY 1 from 01-05"
   expect found("01-05T09:00 01-12T10:00") == "FREQ=DAILY 1 from 01-05 +01-12"
 }
+
+test "monthly by date" {
+  expect found("01-15 02-15 03-15") == "FREQ=MONTHLY;BYMONTHDAY=15 3 from 01-15"
+  expect found("01-31 02-28 03-31 04-30") == "FREQ=MONTHLY;BYMONTHDAY=-1 4 from 01-31"
+  expect found("01-30 03-30 04-30 05-30") == "FREQ=MONTHLY;BYMONTHDAY=30 4 from 01-30"
+  expect found("01-01 01-15 02-01 02-15 03-01 03-15 04-01")
+    == "FREQ=MONTHLY;BYMONTHDAY=1,15 7 from 01-01"
+
+  expect found("01-10 04-10 07-10 10-10") == "FREQ=MONTHLY;INTERVAL=3;BYMONTHDAY=10 4 from 01-10"
+}
+
+test "monthly by weekday" {
+  expect found("01-12 02-09 03-09 04-13 06-08 07-13")
+    == "FREQ=MONTHLY;BYDAY=2TU 7 from 01-12 -05-11"
+
+  expect found("01-29 02-26 03-26 04-30") == "FREQ=MONTHLY;BYDAY=-1FR 4 from 01-29"
+  expect found("02-02 02-16 03-02 03-16 04-06 04-20") == "FREQ=MONTHLY;BYDAY=1TU,3TU 6 from 02-02"
+}

@@ -1,4 +1,7 @@
-import ./helpers { at }
+import random
+import time { Date }
+import ./helpers { at, day }
+import ./model
 
 // Describes the best recurrence for some dates in 2027, which are at 18:00 unless they say
 // otherwise. An added date has a + before it, and an excluded one a -.
@@ -66,4 +69,39 @@ test "monthly by weekday" {
 
   expect found("01-29 02-26 03-26 04-30") == "FREQ=MONTHLY;BYDAY=-1FR 4 from 01-29"
   expect found("02-02 02-16 03-02 03-16 04-06 04-20") == "FREQ=MONTHLY;BYDAY=1TU,3TU 6 from 02-02"
+}
+
+// Makes a timetable of some kind, and then drops, retimes and adds sessions at random.
+fn untidy_timetable(seed: u64) -> List<LocalTime> {
+  var rng = random.new(seed)
+  first = day("2027-01-01") + rng.below(800)
+  kind = rng.below(5)
+  (a, b, step) = (rng.below(31), rng.below(31), 1 + rng.below(3))
+  length = if kind < 3 { 45 } else { 200 }
+
+  var starts = List<LocalTime>()
+  for number in first..first + length {
+    date = Date.from_day_number(number)
+    is_planned = match kind {
+      0 => rng.below(4) == 0
+      1 => number % (a % 9 + 2) == 0
+      2 => (number + a) / 7 % step == 0 and [a % 7, b % 7].has(number % 7)
+      3 => date.month % step == 0 and [a + 1, b + 1].has(date.day)
+      else => number % 7 == a % 7 and [a % 5, b % 5].has((date.day - 1) / 7)
+    }
+
+    if (is_planned and rng.below(6) > 0) or rng.below(length) == 0 {
+      starts.push(at("{date}T{if rng.below(8) == 0 { "19" } else { "18" }}:00"))
+    }
+  }
+
+  starts
+}
+
+test "no rule needs fewer exceptions than the one that's found" {
+  set_time_limit(120s)
+  starts = untidy_timetable(u64(each(0..300)))
+  if starts.is_empty() { return }
+  best = best_recurrence(starts)
+  expect best.added.size + best.excluded.size == model.fewest_exceptions(starts)
 }

@@ -1,4 +1,5 @@
 // Writes values in the forms of RFC 5545, section 3.3.
+import zone { LocalTime }
 
 // Whether iCalendar can hold this text. It has no escape for a control character, other than a line
 // break, and allows only the tab as it is.
@@ -34,6 +35,20 @@ pub fn parameter(value: Str) -> Text {
 
   inside = with_line_feeds(value).replace("^", "^^").replace("\n", "^n").replace("\"", "^'")
   "\"{inside}\""
+}
+
+// Returns a DATE-TIME value with no zone.
+pub fn local_time(at: LocalTime) -> Text { zone.format("%Y%m%dT%H%M%S", at.date.at(at.time)) }
+
+// Returns a DATE-TIME value in UTC.
+pub fn utc_time(moment: Moment) -> Text { zone.format("%Y%m%dT%H%M%SZ", moment) }
+
+// Returns a UTC-OFFSET value.
+pub fn offset(seconds: zone.OffsetSeconds) -> Text {
+  size = seconds.abs()
+  sign = if seconds < 0 { "-" } else { "+" }
+  odd_seconds = if size % 60 == 0 { "" } else { (size % 60).zero_pad(2) }
+  "{sign}{(size / 3600).zero_pad(2)}{(size / 60 % 60).zero_pad(2)}{odd_seconds}"
 }
 
 fn with_line_feeds(value: Str) -> Text {

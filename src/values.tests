@@ -13,3 +13,8 @@ test "only tabs and line breaks are writable among the control characters" {
   expect is_writable("a\t\r\n é~")
   expect not is_writable("a{Char(each(u8(0), 8, 11, 27, 31, 127))}")
 }
+
+test "an offset has seconds only if it needs them" {
+  expect [0, 19_800, -12_600, -2670].map(seconds => offset(seconds))
+    == ["+0000", "+0530", "-0330", "-004430"]
+}

@@ -1,0 +1,40 @@
+import time
+import ./helpers { at }
+
+fn named(name: Str) -> TimeZone { TimeZone.named(name) else panic("no such zone") }
+
+fn moment(text: Str) -> Moment { time.parse(text) else panic("not a timestamp") }
+
+// Returns a VTIMEZONE's lines, joined by spaces.
+fn definition(name: Str, from: Str, to: Str) -> Text {
+  var out = ""
+  named(name).write(edit out, moment(from), moment(to))
+  out.lines().join(" ")
+}
+
+test "a skipped time has no instant, and a repeated one means the first" {
+  berlin = named("Europe/Berlin")
+  expect berlin.instant(at("2027-03-28T02:30")) is none
+  expect berlin.instant(at("2027-10-31T02:30")) == moment("2027-10-31T00:30:00Z")
+}
+
+test "a time names its zone, unless that's UTC" {
+  start = at("2027-01-05T18:00:30")
+  expect named("Asia/Tokyo").property("RDATE", start) == "RDATE;TZID=Asia/Tokyo:20270105T180030"
+  expect named("UTC").property("RDATE", start) == "RDATE:20270105T180030Z"
+  expect TimeZone.named("Mars/Olympus") is none
+}
+
+test "a definition has the change before its span, and each one in it" {
+  expect definition("Europe/Berlin", "2027-01-05T00:00:00Z", "2027-03-28T01:00:00Z")
+    == "BEGIN:VTIMEZONE TZID:Europe/Berlin BEGIN:STANDARD DTSTART:20261025T030000 "
+      + "TZOFFSETFROM:+0200 TZOFFSETTO:+0100 TZNAME:CET END:STANDARD "
+      + "BEGIN:DAYLIGHT DTSTART:20270328T020000 "
+      + "TZOFFSETFROM:+0100 TZOFFSETTO:+0200 TZNAME:CEST END:DAYLIGHT END:VTIMEZONE"
+}
+
+test "a zone whose clocks never changed still has an observance" {
+  expect definition("Etc/GMT+5", "2027-01-05T12:00:00Z", "2028-01-01T00:00:00Z")
+    == "BEGIN:VTIMEZONE TZID:Etc/GMT+5 BEGIN:STANDARD DTSTART:20270105T070000 "
+      + "TZOFFSETFROM:-0500 TZOFFSETTO:-0500 TZNAME:-05 END:STANDARD END:VTIMEZONE"
+}

@@ -1,3 +1,82 @@
-// Writes iCalendar files from plain lists of occurrences.
+// Writes an iCalendar file (RFC 5545) from plain lists of occurrences. It finds the repeat rule
+// that fits each list best, so that a customer imports the series as one entry.
+//
+// Describe each class as a `Series`, and pass them to `write`.
 
 pub module
+
+import zone { LocalTime }
+import ./src/document
+import ./src/entry
+
+// A class or other event, with all of its sessions.
+pub data Series {
+  // Your own key for the series. Apps take a later file with the same key as an update.
+  id: Text,
+  title: Text,
+
+  // An IANA name, such as "Europe/Berlin" or "UTC".
+  time_zone: Text,
+
+  // When each session starts on that zone's clocks, in any order.
+  starts: List<LocalTime>,
+  length: Duration,
+
+  // When the series last changed.
+  updated: Moment,
+
+  // Raise this whenever a time changes, since apps may ignore an update that doesn't.
+  revision: Revision = 0,
+  location: Text = "",
+  description: Text = "",
+}
+
+// iCalendar's integers have 32 bits.
+pub type Revision = Int where 0 <= it <= 2_147_483_647
+
+// The domain was empty, or had an @, a space or a control character.
+pub data BadDomain {}
+
+// The series with this id can't be written as it is.
+pub data BadSeries { id: Text, problem: Problem }
+
+pub type Problem =
+  | bad_id
+  | duplicate_id
+  | unknown_time_zone(Text)
+  | no_sessions
+  | skipped_time(LocalTime)
+  | fraction_of_second
+  | negative_length
+  | out_of_range
+  | control_character
+
+// Returns the text of an .ics file. Each series gets the identifier "ID@DOMAIN", so pass a domain
+// that you own, and always the same one. The same input always gives the same text.
+pub fn write(domain: Str, all_series: [Series]) -> Text fails BadDomain | BadSeries {
+  document.text(entry.all(domain, all_series))
+}
+
+BadDomain is Shown {
+  fn text(self) -> Text { "the domain has to be a name such as example.com" }
+}
+
+BadSeries is Shown {
+  fn text(self) -> Text { "series \"{@id}\": {@problem}" }
+}
+
+Problem is Shown {
+  fn text(self) -> Text {
+    match self {
+      :bad_id => "its id is empty or has a control character"
+      :duplicate_id => "another series has the same id"
+      :unknown_time_zone(name) => "no time zone is named \"{name}\""
+      :no_sessions => "it has no sessions"
+      :skipped_time(at) => "the clocks skip {at} in its time zone"
+      :fraction_of_second => "a start or a length has a fraction of a second"
+      :negative_length => "a length is negative"
+      :out_of_range => "a time is outside the years 1 to 9999"
+      :control_character => "a text has a control character other than a tab or a line break"
+    }
+  }
+}

@@ -43,6 +43,19 @@ pub fn local_time(at: LocalTime) -> Text { zone.format("%Y%m%dT%H%M%S", at.date.
 // Returns a DATE-TIME value in UTC.
 pub fn utc_time(moment: Moment) -> Text { zone.format("%Y%m%dT%H%M%SZ", moment) }
 
+// Returns a DURATION value. It has no days, which vary in length, and it can't leave out the
+// minutes between hours and seconds as ISO 8601 may.
+pub fn duration(length: Duration) -> Text {
+  total = length.seconds()
+  (hours, minutes, seconds) = (total / 3600, total / 60 % 60, total % 60)
+
+  var out = "PT"
+  if hours > 0 { out.add("{hours}H") }
+  if hours == 0 or minutes > 0 or seconds > 0 { out.add("{minutes}M") }
+  if seconds > 0 { out.add("{seconds}S") }
+  out
+}
+
 // Returns a UTC-OFFSET value.
 pub fn offset(seconds: zone.OffsetSeconds) -> Text {
   size = seconds.abs()

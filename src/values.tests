@@ -18,3 +18,8 @@ test "an offset has seconds only if it needs them" {
   expect [0, 19_800, -12_600, -2670].map(seconds => offset(seconds))
     == ["+0000", "+0530", "-0330", "-004430"]
 }
+
+test "a duration follows iCalendar's grammar" {
+  expect [0s, 45m, 90m, 48h, 1h + 5s].map(duration)
+    == ["PT0M", "PT45M", "PT1H30M", "PT48H", "PT1H0M5S"]
+}

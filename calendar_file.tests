@@ -1,0 +1,121 @@
+import ./src/helpers { at }
+
+fn pottery(starts: Str = "2027-01-05T18:00 2027-01-12T18:00") -> Series {
+  Series {
+    id: "pottery",
+    title: "Pottery",
+    time_zone: "Europe/Berlin",
+    starts: starts.words().map(at),
+    length: 90m,
+    updated: Moment.from_seconds(1_798_761_600),
+  }
+}
+
+fn file(series: Series) -> Text { write("example.com", [series]) }
+
+// Returns the unfolded lines that begin in any of these ways, after the time zones.
+fn lines_of(text: Str, prefixes: Str) -> List<Text> {
+  (_, events) = text.cut_text("BEGIN:VEVENT")
+  unfolded = (events else panic("no event")).replace("\r\n ", "")
+  unfolded.lines()
+    .filter(line => prefixes.words().any(prefix => line.starts_with(prefix)))
+    .map(line => "{line}")
+}
+
+fn problem_with(series: Series) -> Problem? {
+  _ = file(series) catch BadSeries(bad) { return bad.problem }
+  none
+}
+
+test "a whole file" {
+  starts = "2027-01-05T18:00 2027-01-12T18:00 2027-01-26T18:00 2027-02-02T18:00 2027-02-06T10:00"
+  series = Series {
+    ..pottery(starts),
+    revision: 2,
+    location: "Studio 1, Mill Lane",
+    description: "Bring:\nan apron",
+  }
+
+  expect file(series)
+    == """
+      BEGIN:VCALENDAR
+      VERSION:2.0
+      PRODID:-//Calendar File Builder//calendar_file//EN
+      BEGIN:VTIMEZONE
+      TZID:Europe/Berlin
+      BEGIN:STANDARD
+      DTSTART:20261025T030000
+      TZOFFSETFROM:+0200
+      TZOFFSETTO:+0100
+      TZNAME:CET
+      END:STANDARD
+      END:VTIMEZONE
+      BEGIN:VEVENT
+      UID:pottery@example.com
+      DTSTAMP:20270101T000000Z
+      SEQUENCE:2
+      DTSTART;TZID=Europe/Berlin:20270105T180000
+      DURATION:PT1H30M
+      RRULE:FREQ=WEEKLY;BYDAY=TU;COUNT=5
+      RDATE;TZID=Europe/Berlin:20270206T100000
+      EXDATE;TZID=Europe/Berlin:20270119T180000
+      SUMMARY:Pottery
+      LOCATION:Studio 1\\, Mill Lane
+      DESCRIPTION:Bring:\\nan apron
+      END:VEVENT
+      END:VCALENDAR
+
+      """.replace("\n", "\r\n")
+}
+
+test "a single session has no rule, and UTC needs no definition" {
+  text = file(Series { ..pottery("2027-01-05T18:00"), time_zone: "UTC" })
+  expect lines_of(text, "DTSTART RRULE RDATE") == ["DTSTART:20270105T180000Z"]
+  expect not text.contains("VTIMEZONE")
+}
+
+test "the order of the starts and any repeats make no difference" {
+  expect file(pottery("2027-01-12T18:00 2027-01-05T18:00 2027-01-12T18:00")) == file(pottery())
+}
+
+test "the identifier depends only on the id and the domain" {
+  changed = Series { ..pottery("2028-05-01T09:00"), title: "Clay", time_zone: "UTC", revision: 9 }
+  expect lines_of(file(changed), "UID") == lines_of(file(pottery()), "UID")
+  expect write("example.com", [pottery(), changed]) fails BadSeries {
+    id: "pottery",
+    problem: :duplicate_id,
+  }
+
+  expect write(each("", "a@b", "a b", "a\nb"), [pottery()]) fails BadDomain {}
+}
+
+test "series in one zone share a definition that covers them all" {
+  text = write("example.com", [pottery(), Series { ..pottery("2027-11-02T18:00"), id: "later" }])
+  expect text.count("BEGIN:VTIMEZONE") == 1 and text.count("TZOFFSETTO") == 3
+  expect lines_of(text, "UID") == ["UID:pottery@example.com", "UID:later@example.com"]
+}
+
+test "a calendar with no series is still valid" {
+  text = write("example.com", [])
+  expect text.contains("BEGIN:VTIMEZONE") and not text.contains("VEVENT")
+}
+
+test "what the file can't hold is refused" {
+  expect problem_with(Series { ..pottery(), id: each("", "a\nb") }) == :bad_id
+  expect problem_with(Series { ..pottery(), time_zone: "Berlin" }) == :unknown_time_zone("Berlin")
+  expect problem_with(pottery("")) == :no_sessions
+  expect problem_with(pottery("2027-03-28T02:30")) == :skipped_time(at("2027-03-28T02:30"))
+  expect problem_with(pottery("2027-01-05T18:00:00.500")) == :fraction_of_second
+  expect problem_with(Series { ..pottery(), length: 1.5s }) == :fraction_of_second
+  expect problem_with(Series { ..pottery(), length: -1s }) == :negative_length
+  expect problem_with(Series { ..pottery(), description: "a\0" }) == :control_character
+}
+
+test "times have to be in the years 1 to 9999" {
+  expect problem_with(pottery("0001-01-01T12:00 9999-12-30T12:00 9999-12-31T12:00")) is none
+  expect problem_with(pottery("0001-01-01T00:00")) == :out_of_range
+  expect problem_with(pottery("9999-12-31T23:59")) == :out_of_range
+  expect problem_with(Series { ..pottery(), length: 100_000_000h }) == :out_of_range
+  expect problem_with(Series { ..pottery(), updated: Moment.from_seconds(-63_000_000_000) })
+    == :out_of_range
+}

@@ -1,0 +1,51 @@
+// Refuses what a calendar file can't hold faithfully. Each function fails with a Problem.
+import time
+import zone { LocalTime }
+import ../calendar_file { Problem, Series }
+import ./time_zone { TimeZone }
+import ./values
+
+// The instants from the start of one session to the end of the same or a later one.
+pub data Span { from: Moment, to: Moment }
+
+pub fn Span.joined(self, other: Span) -> Span {
+  Span { from: min(@from, other.from), to: max(@to, other.to) }
+}
+
+// Checks a series, and returns the span of all of its sessions.
+pub fn series_span(series: Series, clocks: TimeZone) -> Span {
+  if series.id.is_empty() or series.id.has_controls() { fail Problem.bad_id }
+  if not is_in_range(series.updated) { fail Problem.out_of_range }
+  for text in [series.title, series.location, series.description] { check_text(text) }
+
+  first = series.starts.first() else fail Problem.no_sessions
+  var span = session_span(first, series.length, clocks)
+  for start in series.starts[1..] {
+    span = span.joined(session_span(start, series.length, clocks))
+  }
+
+  span
+}
+
+fn session_span(start: LocalTime, length: Duration, clocks: TimeZone) -> Span {
+  if length < 0s { fail Problem.negative_length }
+  if start.time.ms != 0 or length.micros() % 1_000_000 != 0 { fail Problem.fraction_of_second }
+
+  // Apps disagree on whether such a session is earlier, later or not there at all.
+  from = clocks.instant(start) else fail Problem.skipped_time(start)
+  to = from + length
+  if start.date.year == 0 or not is_in_range(from) or not is_in_range(to) {
+    fail Problem.out_of_range
+  }
+
+  Span { from, to }
+}
+
+// A year has four digits, and many apps have no year 0.
+fn is_in_range(moment: Moment) -> Bool {
+  time.date(moment).year > 0 and moment.ms() <= time.max_millis
+}
+
+fn check_text(text: Str) {
+  if not values.is_writable(text) { fail Problem.control_character }
+}

@@ -1,0 +1,58 @@
+// Turns the caller's series into the entries of a calendar.
+import zone { LocalTime }
+import ../calendar_file { BadDomain, BadSeries, Problem, Series }
+import ./checks { Span }
+import ./recurrence { Recurrence }
+import ./search
+import ./time_zone { TimeZone }
+
+// A series that has been checked, and is ready to be written.
+pub type Entry {
+  pub readonly uid: Text,
+  pub readonly series: Series,
+  pub readonly clocks: TimeZone,
+  pub readonly span: Span,
+  pub readonly recurrence: Recurrence,
+}
+  claim every start: LocalTime { @recurrence.yields(start) == @series.starts.has(start) }
+
+// Returns an entry for each series, in the same order.
+pub fn all(domain: Str, all_series: [Series]) -> List<Entry> {
+  claim if succeeds {
+    result.size == all_series.size and every at, entry in result {
+      entry.series == all_series[at] and entry.uid == all_series[at].id + "@" + domain
+    }
+  }
+
+  claim if succeeds {
+    every i in 0..result.size {
+      every j in 0..i { result[i].uid != result[j].uid }
+    }
+  }
+
+  // With an @ in the domain, two owners' ids could give one identifier.
+  if domain.is_empty() or domain.has('@') or domain.has(' ') or domain.has_controls() {
+    fail BadDomain {}
+  }
+
+  var entries = List<Entry>(), uids = Set<Text>()
+  for series in all_series {
+    uid = series.id + "@" + domain
+    if uids.has(uid) { fail BadSeries { id: series.id, problem: :duplicate_id } }
+    uids.add(uid)
+    entries.push(entry_for(uid, series) catch problem { fail BadSeries { id: series.id, problem } })
+  }
+
+  entries
+}
+
+fn entry_for(uid: Str, series: Series) -> Entry {
+  claim if succeeds { result.uid == uid and result.series == series }
+
+  clocks = TimeZone.named(series.time_zone) else fail Problem.unknown_time_zone(series.time_zone)
+  span = checks.series_span(series, clocks)
+
+  var starts = series.starts.sorted_by(start => (start.date, start.time))
+  starts.dedup()
+  Entry { uid, series, clocks, span, recurrence: search.best_recurrence(starts) }
+}

@@ -119,3 +119,29 @@ test "times have to be in the years 1 to 9999" {
   expect problem_with(Series { ..pottery(), updated: Moment.from_seconds(-63_000_000_000) })
     == :out_of_range
 }
+
+test "a class keeps its time on the clock when the clocks change" {
+  expect lines_of(file(pottery("2027-03-23T18:00 2027-03-30T18:00")), "RRULE RDATE EXDATE")
+    == ["RRULE:FREQ=WEEKLY;BYDAY=TU;COUNT=2"]
+}
+
+// Berlin's clocks skip from 02:00 to 03:00 on 28 March 2027.
+const around_the_gap =
+  "2027-03-07T02:30 2027-03-14T02:30 2027-03-21T02:30 2027-04-04T02:30 2027-04-11T02:30"
+
+test "a rule that crosses a skipped time excludes it, and doesn't rely on a count" {
+  expect lines_of(file(pottery(around_the_gap)), "RRULE RDATE EXDATE") == [
+    "RRULE:FREQ=WEEKLY;BYDAY=SU;UNTIL=20270411T003000Z",
+    "EXDATE;TZID=Europe/Berlin:20270328T023000",
+  ]
+}
+
+test "a skipped time isn't excluded if that could remove a real session" {
+  shifted = each("033000", "013000")
+  text = file(pottery("{around_the_gap} 2027-03-28T{shifted[..2]}:30"))
+  expect lines_of(text, "RRULE RDATE EXDATE") == [
+    "RRULE:FREQ=MONTHLY;BYDAY=1SU,2SU;COUNT=4",
+    "RDATE;TZID=Europe/Berlin:20270321T023000",
+    "RDATE;TZID=Europe/Berlin:20270328T{shifted}",
+  ]
+}

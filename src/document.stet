@@ -1,4 +1,5 @@
 // Lays out the text of a calendar.
+import zone { LocalTime }
 import ./checks { Span }
 import ./entry { Entry }
 import ./lines
@@ -44,9 +45,9 @@ fn write_series(edit out: Text, entry: Entry) {
   lines.add(edit out, "DURATION:{values.duration(series.length)}")
 
   // Added dates come with a rule even if it gives one day, as some apps only look for them then.
-  count = recurrence.rule_starts().size
-  if count > 1 or not recurrence.added.is_empty() {
-    lines.add(edit out, "RRULE:{recurrence.rule.parts()};COUNT={count}")
+  rule_starts = recurrence.rule_starts()
+  if rule_starts.size > 1 or not recurrence.added.is_empty() {
+    lines.add(edit out, "RRULE:{recurrence.rule.parts()};{rule_end(rule_starts, clocks)}")
   }
 
   for start in recurrence.added { lines.add(edit out, clocks.property("RDATE", start)) }
@@ -55,6 +56,14 @@ fn write_series(edit out: Text, entry: Entry) {
   write_text(edit out, "LOCATION", series.location)
   write_text(edit out, "DESCRIPTION", series.description)
   lines.add(edit out, "END:VEVENT")
+}
+
+// A COUNT stays right if the zone's laws change, so it's the first choice. But apps disagree on
+// whether a time that the clocks skip is counted, so a rule that gives one ends with UNTIL.
+fn rule_end(rule_starts: [LocalTime], clocks: TimeZone) -> Text {
+  instants = rule_starts.filter_map(start => clocks.instant(start))
+  if instants.size == rule_starts.size { return "COUNT={instants.size}" }
+  "UNTIL={values.utc_time(instants.last() else panic("a rule ends on a supplied start"))}"
 }
 
 fn write_text(edit out: Text, name: Str, value: Str) {

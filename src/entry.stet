@@ -54,5 +54,9 @@ fn entry_for(uid: Str, series: Series) -> Entry {
 
   var starts = series.starts.sorted_by(start => (start.date, start.time))
   starts.dedup()
-  Entry { uid, series, clocks, span, recurrence: search.best_recurrence(starts) }
+
+  // On the night that the clocks skip 02:30, excluding it would also remove a session at 03:30.
+  instants = Set.of(starts.filter_map(start => clocks.instant(start)))
+  recurrence = search.best_recurrence(starts, start => clocks.may_shift_onto(start, instants))
+  Entry { uid, series, clocks, span, recurrence }
 }

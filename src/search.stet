@@ -1,5 +1,5 @@
 // Finds the rule that describes a list of starts with the fewest exceptions.
-import time { DayNumber, TimeOfDay }
+import time { Date, DayNumber, TimeOfDay }
 import zone { LocalTime }
 import ./candidates
 import ./recurrence { Recurrence }
@@ -20,15 +20,17 @@ data Group { time: TimeOfDay, days: Set<DayNumber>, last: DayNumber }
 
 // Returns the best description of `starts`, which must be in order and have no repeats. If no two
 // of them fit a pattern, its rule gives just the first.
-pub fn best_recurrence(starts: [LocalTime]) -> Recurrence {
+//
+// The rule never gives a time that `is_barred`, as one that can't safely be excluded is.
+pub fn best_recurrence(starts: [LocalTime], is_barred: fn(LocalTime) -> Bool) -> Recurrence {
   require not starts.is_empty()
   claim every start: LocalTime { result.yields(start) == starts.has(start) }
 
-  fit = best_fit(starts)
+  fit = best_fit(starts, is_barred)
   Recurrence(fit.rule, fit.time, starts)
 }
 
-fn best_fit(starts: [LocalTime]) -> Fit {
+fn best_fit(starts: [LocalTime], is_barred: fn(LocalTime) -> Bool) -> Fit {
   require not starts.is_empty()
 
   first = starts[0].date.day_number()
@@ -42,7 +44,7 @@ fn best_fit(starts: [LocalTime]) -> Fit {
     group = Group { time: time_of_day, days: Set.of(days), last }
 
     for pattern in candidates.patterns_for(days) {
-      try_pattern(edit best, group, pattern, days.filter(day => pattern.picks(day)))
+      try_pattern(edit best, group, pattern, days.filter(day => pattern.picks(day)), is_barred)
     }
   }
 
@@ -51,7 +53,13 @@ fn best_fit(starts: [LocalTime]) -> Fit {
 
 // Tries a pattern at every interval and from every day of `picked`, which are the group's days that
 // it picks.
-fn try_pattern(edit best: Fit, group: Group, pattern: Pattern, picked: [DayNumber]) {
+fn try_pattern(
+  edit best: Fit,
+  group: Group,
+  pattern: Pattern,
+  picked: [DayNumber],
+  is_barred: fn(LocalTime) -> Bool,
+) {
   if picked.is_empty() or picked.size <= best.score.saved() { return }
   periods = picked.map(day => pattern.period_of(day))
   span = periods[periods.size - 1] - periods[0]
@@ -66,19 +74,22 @@ fn try_pattern(edit best: Fit, group: Group, pattern: Pattern, picked: [DayNumbe
     var walked_to = List.filled(interval, Int.min_value())
     for at, first in picked {
       edit mark = walked_to[periods[at].floor_mod(interval)]
-      if first > mark { mark = walk(edit best, group, pattern, interval, first) }
+      if first > mark {
+        mark = walk(edit best, group, pattern, interval, first, is_barred)
+      }
     }
   }
 }
 
-// Follows a rule from `first` until it has more misses than hits, and keeps any part of it that
-// beats `best`. Returns the day on which it stopped.
+// Follows a rule from `first` until it has more misses than hits or meets a barred time, and keeps
+// any part of it that beats `best`. Returns the day on which it stopped.
 fn walk(
   edit best: Fit,
   group: Group,
   pattern: Pattern,
   interval: Interval,
   first: DayNumber,
+  is_barred: fn(LocalTime) -> Bool,
 ) -> DayNumber {
   var score = Score {}
   for period in pattern.period_of(first)..=pattern.period_of(group.last) by interval {
@@ -94,6 +105,7 @@ fn walk(
       } else {
         score.misses += 1
         if score.saved() < 0 { return day }
+        if is_barred(LocalTime { date: Date.from_day_number(day), time: group.time }) { return day }
       }
     }
   }

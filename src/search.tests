@@ -8,7 +8,7 @@ import ./model
 fn found(dates: Str) -> Text {
   starts =
     dates.words().map(date => at(if date.has('T') { "2027-{date}" } else { "2027-{date}T18:00" }))
-  best = best_recurrence(starts)
+  best = best_recurrence(starts, _ => false)
   added = best.added.map(start => " +{short(start)}").join("")
   excluded = best.excluded.map(start => " -{short(start)}").join("")
   "{best.rule.parts()} {best.rule.days().size} from {short(best.first())}{added}{excluded}"
@@ -102,6 +102,6 @@ test "no rule needs fewer exceptions than the one that's found" {
   set_time_limit(120s)
   starts = untidy_timetable(u64(each(0..300)))
   if starts.is_empty() { return }
-  best = best_recurrence(starts)
+  best = best_recurrence(starts, _ => false)
   expect best.added.size + best.excluded.size == model.fewest_exceptions(starts)
 }

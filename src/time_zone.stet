@@ -21,6 +21,13 @@ pub fn TimeZone.instant(self, at: LocalTime) -> Moment? {
   }
 }
 
+// Whether the clocks skip this time, and an app that moves it across the gap could land on one of
+// `instants`.
+pub fn TimeZone.may_shift_onto(self, at: LocalTime, instants: Set<Moment>) -> Bool {
+  @clocks.to_moment(at) is :skipped(earlier, later)
+    and (instants.has(earlier) or instants.has(later))
+}
+
 // Returns the line for a property whose value is a time in this zone.
 pub fn TimeZone.property(self, name: Str, at: LocalTime) -> Text {
   value = values.local_time(at)

@@ -29,6 +29,17 @@ pub data Series {
   revision: Revision = 0,
   location: Text = "",
   description: Text = "",
+  moves: List<Move> = [],
+}
+
+// A session that doesn't take place as its series says. `from` is its original start, which stays
+// in the series' `starts`. A field that's left out is the same as in the series.
+pub data Move {
+  from: LocalTime,
+  to: LocalTime,
+  length: Duration? = none,
+  title: Text? = none,
+  location: Text? = none,
 }
 
 // iCalendar's integers have 32 bits.
@@ -50,6 +61,8 @@ pub type Problem =
   | negative_length
   | out_of_range
   | control_character
+  | no_session_to_move(LocalTime)
+  | moved_twice(LocalTime)
 
 // Returns the text of an .ics file. Each series gets the identifier "ID@DOMAIN", so pass a domain
 // that you own, and always the same one. The same input always gives the same text.
@@ -77,6 +90,8 @@ Problem is Shown {
       :negative_length => "a length is negative"
       :out_of_range => "a time is outside the years 1 to 9999"
       :control_character => "a text has a control character other than a tab or a line break"
+      :no_session_to_move(from) => "no session starts at {from}, so it can't be moved"
+      :moved_twice(from) => "the session at {from} is moved twice"
     }
   }
 }

@@ -145,3 +145,65 @@ test "a skipped time isn't excluded if that could remove a real session" {
     "RDATE;TZID=Europe/Berlin:20270328T{shifted}",
   ]
 }
+
+fn move(from: Str, to: Str) -> Move { Move { from: at(from), to: at(to) } }
+
+test "a moved session keeps the identifier and names its original start" {
+  moves = [move("2027-01-12T18:00", "2027-01-14T19:00")]
+  text = file(Series { ..pottery(), location: "Studio", description: "Clay", moves })
+  expect lines_of(text, "UID DTSTART RRULE RDATE EXDATE REC DUR SUM LOC DESC") == [
+    "UID:pottery@example.com",
+    "DTSTART;TZID=Europe/Berlin:20270105T180000",
+    "DURATION:PT1H30M",
+    "RRULE:FREQ=WEEKLY;BYDAY=TU;COUNT=2",
+    "SUMMARY:Pottery",
+    "LOCATION:Studio",
+    "DESCRIPTION:Clay",
+    "UID:pottery@example.com",
+    "DTSTART;TZID=Europe/Berlin:20270114T190000",
+    "DURATION:PT1H30M",
+    "RECURRENCE-ID;TZID=Europe/Berlin:20270112T180000",
+    "SUMMARY:Pottery",
+    "LOCATION:Studio",
+    "DESCRIPTION:Clay",
+  ]
+}
+
+test "a move may change the length, title and place, and the zone covers its new time" {
+  moved = Move {
+    ..move("2027-01-12T18:00", "2027-06-01T18:00"),
+    length: 3h,
+    title: "Firing",
+    location: "Kiln",
+  }
+
+  text = file(Series { ..pottery(), moves: [moved] })
+  expect lines_of(text, "DUR SUM LOC")
+    == ["DURATION:PT1H30M", "SUMMARY:Pottery", "DURATION:PT3H", "SUMMARY:Firing", "LOCATION:Kiln"]
+
+  expect text.contains("TZNAME:CEST")
+}
+
+test "a lone session that moves has a rule for the move to refer to" {
+  series = Series {
+    ..pottery("2027-01-05T18:00"),
+    moves: [move("2027-01-05T18:00", "2027-01-06T18:00")],
+  }
+
+  expect lines_of(file(series), "RRULE REC")
+    == ["RRULE:FREQ=DAILY;COUNT=1", "RECURRENCE-ID;TZID=Europe/Berlin:20270105T180000"]
+}
+
+fn problem_with_moves(moves: [Move]) -> Problem? { problem_with(Series { ..pottery(), moves }) }
+
+test "a move needs a session of its own, and a time and text that can be written" {
+  (first, second, other) = ("2027-01-05T18:00", "2027-01-12T18:00", "2027-01-06T18:00")
+  expect problem_with_moves([move(first, second), move(second, first)]) is none
+  expect problem_with_moves([move(other, first)]) == :no_session_to_move(at(other))
+  expect problem_with_moves([move(first, other), move(first, second)]) == :moved_twice(at(first))
+  expect problem_with_moves([move(first, "2027-03-28T02:00")])
+    == :skipped_time(at("2027-03-28T02:00"))
+  expect problem_with_moves([Move { ..move(first, other), length: -1h }]) == :negative_length
+  expect problem_with_moves([Move { ..move(first, other), title: "\0" }]) == :control_character
+  expect problem_with_moves([Move { ..move(first, other), location: "\0" }]) == :control_character
+}

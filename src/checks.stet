@@ -24,7 +24,35 @@ pub fn series_span(series: Series, clocks: TimeZone) -> Span {
     span = span.joined(session_span(start, series.length, clocks))
   }
 
+  for move in series.moves {
+    span = span.joined(session_span(move.to, move.length else series.length, clocks))
+    if move.title is some(title) { check_text(title) }
+    if move.location is some(location) { check_text(location) }
+  }
+
   span
+}
+
+// Checks that each move has a session of its own to replace.
+pub fn check_moves(series: Series) {
+  claim succeeds == moves_are_sound(series)
+
+  starts = Set.of(series.starts)
+  var moved = Set<LocalTime>()
+  for at, move in series.moves {
+    invariant every from in moved { any earlier in 0..at { series.moves[earlier].from == from } }
+
+    if not starts.has(move.from) { fail Problem.no_session_to_move(move.from) }
+    if moved.has(move.from) { fail Problem.moved_twice(move.from) }
+    moved.add(move.from)
+  }
+}
+
+pub spec fn moves_are_sound(series: Series) -> Bool {
+  every at, move in series.moves {
+    series.starts.has(move.from)
+      and every earlier in 0..at { series.moves[earlier].from != move.from }
+  }
 }
 
 fn session_span(start: LocalTime, length: Duration, clocks: TimeZone) -> Span {

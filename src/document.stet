@@ -1,7 +1,7 @@
 // Lays out the text of a calendar.
 import zone { LocalTime }
 import ./checks { Span }
-import ./entry { Entry }
+import ./entry { Entry, Event }
 import ./lines
 import ./time_zone { TimeZone }
 import ./values
@@ -12,7 +12,10 @@ pub fn text(entries: [Entry]) -> Text {
   lines.add(edit out, "VERSION:2.0")
   lines.add(edit out, "PRODID:-//Calendar File Builder//calendar_file//EN")
   write_zones(edit out, entries)
-  for entry in entries { write_series(edit out, entry) }
+  for entry in entries {
+    for event in entry.events() { write_event(edit out, entry, event) }
+  }
+
   lines.add(edit out, "END:VCALENDAR")
   out
 }
@@ -35,27 +38,39 @@ fn write_zones(edit out: Text, entries: [Entry]) {
   }
 }
 
-fn write_series(edit out: Text, entry: Entry) {
-  (series, recurrence, clocks) = (entry.series, entry.recurrence, entry.clocks)
+// A moved session inherits nothing from its series, so every event is written in full.
+fn write_event(edit out: Text, entry: Entry, event: Event) {
   lines.add(edit out, "BEGIN:VEVENT")
-  lines.add(edit out, "UID:{values.text(entry.uid)}")
-  lines.add(edit out, "DTSTAMP:{values.utc_time(series.updated)}")
-  lines.add(edit out, "SEQUENCE:{series.revision}")
-  lines.add(edit out, clocks.property("DTSTART", recurrence.first()))
-  lines.add(edit out, "DURATION:{values.duration(series.length)}")
+  lines.add(edit out, "UID:{values.text(event.uid)}")
+  lines.add(edit out, "DTSTAMP:{values.utc_time(entry.series.updated)}")
+  lines.add(edit out, "SEQUENCE:{entry.series.revision}")
+  lines.add(edit out, entry.clocks.property("DTSTART", event.start))
+  lines.add(edit out, "DURATION:{values.duration(event.length)}")
 
-  // Added dates come with a rule even if it gives one day, as some apps only look for them then.
-  rule_starts = recurrence.rule_starts()
-  if rule_starts.size > 1 or not recurrence.added.is_empty() {
-    lines.add(edit out, "RRULE:{recurrence.rule.parts()};{rule_end(rule_starts, clocks)}")
+  match event.replaces {
+    some(original) => lines.add(edit out, entry.clocks.property("RECURRENCE-ID", original))
+    none => write_recurrence(edit out, entry)
   }
 
-  for start in recurrence.added { lines.add(edit out, clocks.property("RDATE", start)) }
-  for start in recurrence.excluded { lines.add(edit out, clocks.property("EXDATE", start)) }
-  write_text(edit out, "SUMMARY", series.title)
-  write_text(edit out, "LOCATION", series.location)
-  write_text(edit out, "DESCRIPTION", series.description)
+  write_text(edit out, "SUMMARY", event.title)
+  write_text(edit out, "LOCATION", event.location)
+  write_text(edit out, "DESCRIPTION", entry.series.description)
   lines.add(edit out, "END:VEVENT")
+}
+
+fn write_recurrence(edit out: Text, entry: Entry) {
+  recurrence = entry.recurrence
+  rule_starts = recurrence.rule_starts()
+
+  // Some apps only look for added dates and moves on an event that has a rule, so those get one
+  // even if it gives a single day.
+  if rule_starts.size == 1 and recurrence.added.is_empty() and entry.series.moves.is_empty() {
+    return
+  }
+
+  lines.add(edit out, "RRULE:{recurrence.rule.parts()};{rule_end(rule_starts, entry.clocks)}")
+  for start in recurrence.added { lines.add(edit out, entry.clocks.property("RDATE", start)) }
+  for start in recurrence.excluded { lines.add(edit out, entry.clocks.property("EXDATE", start)) }
 }
 
 // A COUNT stays right if the zone's laws change, so it's the first choice. But apps disagree on

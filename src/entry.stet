@@ -15,6 +15,54 @@ pub type Entry {
   pub readonly recurrence: Recurrence,
 }
   claim every start: LocalTime { @recurrence.yields(start) == @series.starts.has(start) }
+  claim checks.moves_are_sound(@series)
+
+// One VEVENT. It's the whole series, unless it `replaces` one session.
+pub data Event {
+  uid: Text,
+  replaces: LocalTime?,
+  start: LocalTime,
+  length: Duration,
+  title: Text,
+  location: Text,
+}
+
+// Returns the series' own event, and then one for each move.
+pub fn Entry.events(self) -> List<Event> {
+  claim result.size == 1 + @series.moves.size and every event in result { event.uid == @uid }
+  claim result[0].replaces is none and @recurrence.rule_gives(result[0].start)
+  claim every at, move in @series.moves {
+    result[at + 1].replaces == move.from and result[at + 1].start == move.to
+  }
+
+  // An app would show a move as an extra session if it found nothing for it to replace.
+  claim every at, event in result {
+    if event.replaces is some(original) {
+      @recurrence.yields(original)
+        and every earlier in 0..at { result[earlier].replaces != original }
+    }
+  }
+
+  whole = Event {
+    uid: @uid,
+    replaces: none,
+    start: @recurrence.first(),
+    length: @series.length,
+    title: @series.title,
+    location: @series.location,
+  }
+
+  moved = @series.moves.map(move => Event {
+    uid: @uid,
+    replaces: move.from,
+    start: move.to,
+    length: move.length else whole.length,
+    title: move.title else whole.title,
+    location: move.location else whole.location,
+  })
+
+  [whole] + moved
+}
 
 // Returns an entry for each series, in the same order.
 pub fn all(domain: Str, all_series: [Series]) -> List<Entry> {
@@ -51,6 +99,7 @@ fn entry_for(uid: Str, series: Series) -> Entry {
 
   clocks = TimeZone.named(series.time_zone) else fail Problem.unknown_time_zone(series.time_zone)
   span = checks.series_span(series, clocks)
+  checks.check_moves(series)
 
   var starts = series.starts.sorted_by(start => (start.date, start.time))
   starts.dedup()

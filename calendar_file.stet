@@ -30,7 +30,13 @@ pub data Series {
   location: Text = "",
   description: Text = "",
   moves: List<Move> = [],
+  organizer: Person? = none,
+
+  // Whoever gets the file can read these, so give each customer a file that lists only them.
+  attendees: List<Person> = [],
 }
+
+pub data Person { email: Text, name: Text = "" }
 
 // A session that doesn't take place as its series says. `from` is its original start, which stays
 // in the series' `starts`. A field that's left out is the same as in the series.
@@ -61,6 +67,7 @@ pub type Problem =
   | negative_length
   | out_of_range
   | control_character
+  | bad_email(Text)
   | no_session_to_move(LocalTime)
   | moved_twice(LocalTime)
 
@@ -90,6 +97,7 @@ Problem is Shown {
       :negative_length => "a length is negative"
       :out_of_range => "a time is outside the years 1 to 9999"
       :control_character => "a text has a control character other than a tab or a line break"
+      :bad_email(email) => "\"{email}\" isn't an e-mail address"
       :no_session_to_move(from) => "no session starts at {from}, so it can't be moved"
       :moved_twice(from) => "the session at {from} is moved twice"
     }

@@ -207,3 +207,55 @@ test "a move needs a session of its own, and a time and text that can be written
   expect problem_with_moves([Move { ..move(first, other), title: "\0" }]) == :control_character
   expect problem_with_moves([Move { ..move(first, other), location: "\0" }]) == :control_character
 }
+
+test "the organizer and attendees are on the series and on each moved session" {
+  series = Series {
+    ..pottery(),
+    organizer: Person { email: "studio@example.com", name: "The \"Mill\"" },
+    attendees: [
+      Person { email: "ann@example.org", name: "Lee, Ann" },
+      Person { email: "bo@example.org" },
+    ],
+    moves: [move("2027-01-12T18:00", "2027-01-13T18:00")],
+  }
+
+  people: List<Text> = [
+    `ORGANIZER;CN="The ^'Mill^'":mailto:studio@example.com`,
+    `ATTENDEE;CN="Lee, Ann":mailto:ann@example.org`,
+    "ATTENDEE:mailto:bo@example.org",
+  ]
+
+  expect lines_of(file(series), "ORGANIZER ATTENDEE") == people + people
+}
+
+test "a person needs an address, and a name that can be written" {
+  email: Text = each("", "ann", "@example.org", "ann@", "Ann <ann@example.org>", "a@b\nX:1")
+  expect problem_with(Series { ..pottery(), attendees: [Person { email }] }) == :bad_email(email)
+  expect problem_with(Series { ..pottery(), organizer: Person { email } }) == :bad_email(email)
+  expect problem_with(Series { ..pottery(), attendees: [Person { email: "a@b", name: "\0" }] })
+    == :control_character
+}
+
+test "no text can add a line to the file, or make one too long" (text: Text) {
+  hostile = "{text}\r\nEND:VEVENT\n{text}\r€".repeat(4)
+  with_text = Series {
+    ..pottery(),
+    title: hostile,
+    location: hostile,
+    description: hostile,
+    attendees: [Person { email: "ann@example.org", name: hostile }],
+  }
+
+  if text.chars.any(c => (c < ' ' or Int(c) == 127) and c is not '\t' | '\r' | '\n') {
+    expect problem_with(with_text) == :control_character
+    return
+  }
+
+  written = file(with_text)
+  names = lines_of(written, "A B C D E L R S U").map(line => "{line.cut_in(ascii_set(":;")).0}")
+  expect names.join(" ")
+    == "UID DTSTAMP SEQUENCE DTSTART DURATION RRULE SUMMARY LOCATION DESCRIPTION ATTENDEE END END"
+  expect written.replace("\r\n ", "").count("\r\n") == 25
+  expect written.split_text("\r\n")
+    .all(line => line.size <= 75 and not line.has('\r') and not line.has('\n'))
+}

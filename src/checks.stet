@@ -1,7 +1,7 @@
 // Refuses what a calendar file can't hold faithfully. Each function fails with a Problem.
 import time
 import zone { LocalTime }
-import ../calendar_file { Problem, Series }
+import ../calendar_file { Person, Problem, Series }
 import ./time_zone { TimeZone }
 import ./values
 
@@ -17,6 +17,8 @@ pub fn series_span(series: Series, clocks: TimeZone) -> Span {
   if series.id.is_empty() or series.id.has_controls() { fail Problem.bad_id }
   if not is_in_range(series.updated) { fail Problem.out_of_range }
   for text in [series.title, series.location, series.description] { check_text(text) }
+  if series.organizer is some(organizer) { check_person(organizer) }
+  for attendee in series.attendees { check_person(attendee) }
 
   first = series.starts.first() else fail Problem.no_sessions
   var span = session_span(first, series.length, clocks)
@@ -40,7 +42,9 @@ pub fn check_moves(series: Series) {
   starts = Set.of(series.starts)
   var moved = Set<LocalTime>()
   for at, move in series.moves {
-    invariant every from in moved { any earlier in 0..at { series.moves[earlier].from == from } }
+    invariant every from in moved {
+      any earlier in 0..at { series.moves[earlier].from == from }
+    }
 
     if not starts.has(move.from) { fail Problem.no_session_to_move(move.from) }
     if moved.has(move.from) { fail Problem.moved_twice(move.from) }
@@ -72,6 +76,16 @@ fn session_span(start: LocalTime, length: Duration, clocks: TimeZone) -> Span {
 // A year has four digits, and many apps have no year 0.
 fn is_in_range(moment: Moment) -> Bool {
   time.date(moment).year > 0 and moment.ms() <= time.max_millis
+}
+
+// This catches a name or an empty field in an address's place, and leaves the rest to mail servers.
+fn check_person(person: Person) {
+  check_text(person.name)
+  email = person.email
+  (mailbox, host) = email.cut_last('@')
+  if mailbox.is_empty() or (host else "").is_empty() or email.has(' ') or email.has_controls() {
+    fail Problem.bad_email(email)
+  }
 }
 
 fn check_text(text: Str) {

@@ -1,5 +1,6 @@
 // Lays out the text of a calendar.
 import zone { LocalTime }
+import ../calendar_file { Person }
 import ./checks { Span }
 import ./entry { Entry, Event }
 import ./lines
@@ -55,6 +56,8 @@ fn write_event(edit out: Text, entry: Entry, event: Event) {
   write_text(edit out, "SUMMARY", event.title)
   write_text(edit out, "LOCATION", event.location)
   write_text(edit out, "DESCRIPTION", entry.series.description)
+  if entry.series.organizer is some(organizer) { write_person(edit out, "ORGANIZER", organizer) }
+  for attendee in entry.series.attendees { write_person(edit out, "ATTENDEE", attendee) }
   lines.add(edit out, "END:VEVENT")
 }
 
@@ -79,6 +82,11 @@ fn rule_end(rule_starts: [LocalTime], clocks: TimeZone) -> Text {
   instants = rule_starts.filter_map(start => clocks.instant(start))
   if instants.size == rule_starts.size { return "COUNT={instants.size}" }
   "UNTIL={values.utc_time(instants.last() else panic("a rule ends on a supplied start"))}"
+}
+
+fn write_person(edit out: Text, role: Str, person: Person) {
+  name = if person.name.is_empty() { "" } else { ";CN={values.parameter(person.name)}" }
+  lines.add(edit out, "{role}{name}:{values.address(person.email)}")
 }
 
 fn write_text(edit out: Text, name: Str, value: Str) {

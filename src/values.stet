@@ -37,6 +37,13 @@ pub fn parameter(value: Str) -> Text {
   "\"{inside}\""
 }
 
+// What RFC 6068 lets an address have without percent-encoding.
+const plain_in_address =
+  ascii_set_where(c => c.is_letter() or c.is_digit() or "-._~!$'()*+@".has(c))
+
+// Returns a CAL-ADDRESS value.
+pub fn address(email: Str) -> Text { "mailto:{email.percent_encode(keep: plain_in_address)}" }
+
 // Returns a DATE-TIME value with no zone.
 pub fn local_time(at: LocalTime) -> Text { zone.format("%Y%m%dT%H%M%S", at.date.at(at.time)) }
 

@@ -23,3 +23,8 @@ test "a duration follows iCalendar's grammar" {
   expect [0s, 45m, 90m, 48h, 1h + 5s].map(duration)
     == ["PT0M", "PT45M", "PT1H30M", "PT48H", "PT1H0M5S"]
 }
+
+test "an address is a mailto URI" {
+  expect address("o'neil+yoga@example.com") == "mailto:o'neil+yoga@example.com"
+  expect address("zoë?cc=a,b%@example.com") == "mailto:zo%C3%AB%3Fcc%3Da%2Cb%25@example.com"
+}

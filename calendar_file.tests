@@ -1,3 +1,4 @@
+import tzdata
 import ./src/helpers { at }
 
 fn pottery(starts: Str = "2027-01-05T18:00 2027-01-12T18:00") -> Series {
@@ -115,9 +116,20 @@ test "times have to be in the years 1 to 9999" {
   expect problem_with(pottery("0001-01-01T12:00 9999-12-30T12:00 9999-12-31T12:00")) is none
   expect problem_with(pottery("0001-01-01T00:00")) == :out_of_range
   expect problem_with(pottery("9999-12-31T23:59")) == :out_of_range
-  expect problem_with(Series { ..pottery(), length: 100_000_000h }) == :out_of_range
+  expect problem_with(Series {
+    ..pottery(),
+    length: each(100_000_000h, Duration.from_ms(Int.max_value())),
+  }) == :out_of_range
+
   expect problem_with(Series { ..pottery(), updated: Moment.from_seconds(-63_000_000_000) })
     == :out_of_range
+}
+
+test "every zone can be written, from before it had clocks of its own" {
+  for time_zone in tzdata.names() {
+    expect problem_with(Series { ..pottery("1800-06-15T12:00 2050-06-15T12:00"), time_zone })
+      is none
+  }
 }
 
 test "a class keeps its time on the clock when the clocks change" {

@@ -61,7 +61,6 @@ pub spec fn moves_are_sound(series: Series) -> Bool {
 
 fn session_span(start: LocalTime, length: Duration, clocks: TimeZone) -> Span {
   if length < 0s { fail Problem.negative_length }
-  if start.time.ms != 0 or length.micros() % 1_000_000 != 0 { fail Problem.fraction_of_second }
 
   // Apps disagree on whether such a session is earlier, later or not there at all.
   from = clocks.instant(start) else fail Problem.skipped_time(start)
@@ -70,6 +69,7 @@ fn session_span(start: LocalTime, length: Duration, clocks: TimeZone) -> Span {
     fail Problem.out_of_range
   }
 
+  if start.time.ms != 0 or length.micros() % 1_000_000 != 0 { fail Problem.fraction_of_second }
   Span { from, to }
 }
 

@@ -40,7 +40,6 @@ pub fn Recurrence.new(take rule: Rule, time_of_day: TimeOfDay, starts: [LocalTim
 pub fn Recurrence.first(self) -> LocalTime {
   claim @rule_gives(result)
 
-  proof time.date_round_trip_from_day(@rule.first)
   LocalTime { date: Date.from_day_number(@rule.first), time: @time }
 }
 
@@ -54,10 +53,6 @@ pub fn Recurrence.rule_starts(self) -> List<LocalTime> {
 fn starts_of(rule: Rule, time_of_day: TimeOfDay) -> List<LocalTime> {
   claim every start: LocalTime {
     result.has(start) == (start.time == time_of_day and rule.gives(time.epoch_day(start.date)))
-  }
-
-  prove every day: time.DayNumber { time.epoch_day(time.date_of_epoch_day(day)) == day } by {
-    time.date_round_trip_from_day(day)
   }
 
   prove every date: Date { time.date_of_epoch_day(time.epoch_day(date)) == date } by {

@@ -48,7 +48,6 @@ pub fn Rule.has(self, day: DayNumber) -> Bool {
   claim result == @gives(day)
 
   proof time.date_round_trip_from_day(day)
-  proof time.date_round_trip_from_day(@first)
   @first <= day <= @last
     and (@pattern.period_of(day) - @pattern.period_of(@first)) % @interval == 0
     and @pattern.picks(day)
@@ -60,8 +59,6 @@ pub fn Rule.days(self) -> List<DayNumber> {
 
   var found = List<DayNumber>()
   for next in @first..@last + 1 {
-    invariant every day: DayNumber { found.has(day) == (day < next and @gives(day)) }
-
     if @has(next) { found.push(next) }
   }
 

@@ -90,10 +90,27 @@ test "the identifier depends only on the id and the domain" {
   expect write(each("", "a@b", "a b", "a\nb"), [pottery()]) fails BadDomain {}
 }
 
+test "the identifier is escaped, on the series and on a moved session" {
+  moves = [move("2027-01-12T18:00", "2027-01-14T19:00")]
+  text = write("a,b.example", [Series { ..pottery(), id: `clay,wheel;C:\new`, moves }])
+  uid: Text = `UID:clay\,wheel\;C:\\new@a\,b.example`
+  expect lines_of(text, "UID") == [uid, uid]
+}
+
 test "series in one zone share a definition that covers them all" {
   text = write("example.com", [pottery(), Series { ..pottery("2027-11-02T18:00"), id: "later" }])
   expect text.count("BEGIN:VTIMEZONE") == 1 and text.count("TZOFFSETTO") == 3
   expect lines_of(text, "UID") == ["UID:pottery@example.com", "UID:later@example.com"]
+}
+
+test "a zone's definition reaches the end of a session that runs over a change of the clocks" {
+  eve = "2027-03-27T23:00"
+  expect not file(Series { ..pottery(eve), length: 2h }).contains("TZNAME:CEST")
+  expect file(Series { ..pottery(eve), length: 4h }).contains("TZNAME:CEST")
+  expect file(Series { ..pottery("2027-03-20T23:00 {eve}"), length: 4h }).contains("TZNAME:CEST")
+
+  moved = Move { ..move("2027-01-12T18:00", eve), length: 4h }
+  expect file(Series { ..pottery(), moves: [moved] }).contains("TZNAME:CEST")
 }
 
 test "a calendar with no series is still valid" {
@@ -110,6 +127,23 @@ test "what the file can't hold is refused" {
   expect problem_with(Series { ..pottery(), length: 1.5s }) == :fraction_of_second
   expect problem_with(Series { ..pottery(), length: -1s }) == :negative_length
   expect problem_with(Series { ..pottery(), description: "a\0" }) == :control_character
+}
+
+test "a control character is refused in every text" {
+  bad = "a{Char(each(u8(0), 27, 127))}b"
+  person = Person { email: "ann@example.org", name: bad }
+  moved = move("2027-01-12T18:00", "2027-01-14T19:00")
+  series = each(
+    Series { ..pottery(), title: bad },
+    Series { ..pottery(), location: bad },
+    Series { ..pottery(), description: bad },
+    Series { ..pottery(), organizer: person },
+    Series { ..pottery(), attendees: [Person { email: "bo@example.org" }, person] },
+    Series { ..pottery(), moves: [Move { ..moved, title: bad }] },
+    Series { ..pottery(), moves: [Move { ..moved, location: bad }] },
+  )
+
+  expect problem_with(series) == :control_character
 }
 
 test "times have to be in the years 1 to 9999" {
@@ -179,6 +213,13 @@ test "a moved session keeps the identifier and names its original start" {
     "LOCATION:Studio",
     "DESCRIPTION:Clay",
   ]
+}
+
+test "a moved session has its series' revision and time of change" {
+  moves = [move("2027-01-12T18:00", "2027-01-14T19:00")]
+  stamps: List<Text> = ["DTSTAMP:20270101T000000Z", "SEQUENCE:7"]
+  expect lines_of(file(Series { ..pottery(), revision: 7, moves }), "DTSTAMP SEQUENCE")
+    == stamps + stamps
 }
 
 test "a move may change the length, title and place, and the zone covers its new time" {

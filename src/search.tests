@@ -71,6 +71,32 @@ test "monthly by weekday" {
   expect found("02-02 02-16 03-02 03-16 04-06 04-20") == "FREQ=MONTHLY;BYDAY=1TU,3TU 6 from 02-02"
 }
 
+// Describes the best rule for sessions on these dates, and counts its exceptions.
+fn rule_for(dates: Str) -> Text {
+  best = best_recurrence(dates.words().map(date => at("{date}T18:00")), _ => false)
+  "{best.rule.parts()} and {best.added.size + best.excluded.size}"
+}
+
+test "a pattern may come round as seldom as once a year" {
+  expect rule_for("2027-01-01 2028-01-02 2029-01-02 2030-01-03") == "FREQ=DAILY;INTERVAL=366 and 0"
+  expect rule_for("2027-01-04 2027-01-06 2028-01-03 2028-01-05 2029-01-01 2029-01-03")
+    == "FREQ=WEEKLY;INTERVAL=52;BYDAY=MO,WE;WKST=MO and 0"
+
+  expect rule_for("2027-01-15 2028-01-15 2029-01-15")
+    == "FREQ=MONTHLY;INTERVAL=12;BYMONTHDAY=15 and 0"
+
+  expect rule_for("2027-01-12 2028-01-11 2029-01-09 2030-01-08 2031-01-14")
+    == "FREQ=MONTHLY;INTERVAL=12;BYDAY=2TU and 0"
+}
+
+test "no pattern takes 367 days, 53 weeks or 13 months to come round" {
+  expect rule_for("2027-01-01 2028-01-03 2029-01-04") == "FREQ=DAILY and 2"
+  expect rule_for("2027-01-04 2028-01-10 2029-01-15") == "FREQ=DAILY and 2"
+
+  // Two steps of 197 days join the last two, and an exclusion wins a tie with an addition.
+  expect rule_for("2027-01-15 2028-02-15 2029-03-15") == "FREQ=DAILY;INTERVAL=197 and 2"
+}
+
 // Makes a timetable of some kind, and then drops, retimes and adds sessions at random.
 fn untidy_timetable(seed: u64) -> List<LocalTime> {
   var rng = random.new(seed)

@@ -2,33 +2,43 @@
 import time { Date }
 import zone { LocalTime }
 
-// Returns the fewest added and excluded dates that any rule needs, from any start to any other.
-pub fn fewest_exceptions(starts: [LocalTime]) -> Int {
-  var fewest = starts.size - 1
+// Returns the fewest added and excluded dates that any rule needs, from any start to any other, and
+// the fewest of those that can be added ones. No rule may give a time that's `barred`.
+pub fn fewest_exceptions(starts: [LocalTime], barred: [LocalTime]) -> (Int, Int) {
+  var fewest = (starts.size - 1, starts.size - 1)
   for first in starts {
     dates = first.date.through(starts[starts.size - 1].date)
-    supplied = dates.map(date => starts.has(LocalTime { date, time: first.time }))
-    for rule in rules_from(dates) {
-      fewest = min(fewest, exceptions(rule, supplied, starts.size))
-    }
+    slots = dates.map(date => {
+      start = LocalTime { date, time: first.time }
+      if starts.has(start) { Slot.supplied } else if barred.has(start) { :barred } else { :free }
+    })
+
+    for rule in rules_from(dates) { fewest = min(fewest, exceptions(rule, slots, starts.size)) }
   }
 
   fewest
 }
 
+// What a rule would meet on one date.
+type Slot = supplied | free | barred
+
 // A rule, as the period that each date is in (counted from 0), and whether it's a day that's named.
 data ModelRule { periods: List<Int>, named: List<Bool>, longest_interval: Int }
 
-fn exceptions(rule: ModelRule, supplied: [Bool], total: Int) -> Int {
-  var fewest = total
+fn exceptions(rule: ModelRule, slots: [Slot], total: Int) -> (Int, Int) {
+  var fewest = (total, total)
   for interval in 1..=min(rule.longest_interval, rule.periods[rule.periods.size - 1] + 1) {
-    var count = total
+    var added = total, excluded = 0
     for at, period in rule.periods {
-      if rule.named[at] and period % interval == 0 {
-        count += if supplied[at] { -1 } else { 1 }
+      if not rule.named[at] or period % interval != 0 { continue }
+
+      match slots[at] {
+        :supplied => added -= 1
+        :free => excluded += 1
+        :barred => break
       }
 
-      fewest = min(fewest, count)
+      fewest = min(fewest, (added + excluded, added))
     }
   }
 

@@ -124,10 +124,36 @@ fn untidy_timetable(seed: u64) -> List<LocalTime> {
   starts
 }
 
-test "no rule needs fewer exceptions than the one that's found" {
+// Counts the exceptions of the rule that's found, and then just its added dates.
+fn exceptions(starts: [LocalTime], barred: [LocalTime]) -> (Int, Int) {
+  best = best_recurrence(starts, start => barred.has(start))
+  expect not best.rule_starts().any(start => barred.has(start))
+  (best.added.size + best.excluded.size, best.added.size)
+}
+
+test "no rule needs fewer exceptions than the one that's found, or as many with fewer added" {
   set_time_limit(120s)
   starts = untidy_timetable(u64(each(0..300)))
   if starts.is_empty() { return }
-  best = best_recurrence(starts, _ => false)
-  expect best.added.size + best.excluded.size == model.fewest_exceptions(starts)
+  expect exceptions(starts, []) == model.fewest_exceptions(starts, [])
+}
+
+test "the rule is still the best one when some times are barred" {
+  set_time_limit(120s)
+  starts = untidy_timetable(u64(each(300..400)))
+  if starts.is_empty() { return }
+
+  // Barring a time that the best rule would have excluded makes the search find another.
+  barred = best_recurrence(starts, _ => false).excluded.last_items(each(1, 3))
+  if barred.is_empty() { return }
+  expect exceptions(starts, barred) == model.fewest_exceptions(starts, barred)
+}
+
+test "the rule is still the best one for sessions that are months apart" {
+  set_time_limit(120s)
+  var rng = random.new(u64(each(0..12)))
+  (first, weeks, apart) = (day("2027-01-01") + rng.below(365), 20 + rng.below(35), 1 + rng.below(6))
+  days = [0, apart, weeks * 7, weeks * 7 + apart]
+  starts = days.map(offset => at("{Date.from_day_number(first + offset)}T18:00"))
+  expect exceptions(starts, []) == model.fewest_exceptions(starts, [])
 }

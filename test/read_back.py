@@ -1,26 +1,26 @@
 #!/usr/bin/env python3
-"""Writes many untidy timetables, and has python-dateutil expand what was written.
+"""Writes many untidy timetables, and reads back what was written.
 
-dateutil shares no code or assumptions with the package. Times are compared as instants, by the
-file's own VTIMEZONEs, against the system's tz database.
+ical_reader shares no code with the package, and needs nothing installed. Times are compared as
+instants, by the file's own VTIMEZONEs, against the system's tz database. Where python-dateutil is
+installed, it has to agree on every zone and rule too, since it shares none of our assumptions.
 """
 import io
 import json
 import os
 import random
-import re
 import subprocess
 import sys
 import tempfile
 from datetime import datetime, timedelta, timezone
 from zoneinfo import ZoneInfo
 
+import ical_reader as ical
+
 try:
     from dateutil import rrule, tz
 except ImportError:
-    with open(os.environ["SKIP_FILE"], "w") as skip:
-        skip.write("python-dateutil isn't installed")
-    sys.exit(0)
+    rrule = tz = None
 
 # Among these are a half-hour change, a change at midnight, and a day that was skipped whole.
 ZONES = ["UTC", "Europe/Berlin", "America/New_York", "Australia/Lord_Howe", "America/Sao_Paulo",
@@ -39,18 +39,22 @@ def existing(local, zone):
 
 def planned_starts(rng):
     first = datetime(2011, 1, 1, *rng.choice(TIMES)) + timedelta(days=rng.randrange(730))
-    weekday = rng.choice(rrule.weekdays)
-    frequency, options = rng.choice([
-        (rrule.DAILY, {}),
-        (rrule.DAILY, {"interval": rng.randint(1, 366)}),
-        (rrule.WEEKLY, {"byweekday": rng.sample(rrule.weekdays, rng.randint(1, 6)),
-                        "wkst": rng.choice([rrule.MO, rrule.SU])}),
-        (rrule.MONTHLY, {"bymonthday": [rng.choice([-1, 29, 31, 15]), rng.randint(1, 28)]}),
-        (rrule.MONTHLY, {"byweekday": [weekday(rng.choice([-1, 5, 2])), weekday(rng.randint(1, 4))]}),
+    weekday = rng.choice(ical.WEEKDAYS)
+    weekdays = ",".join(rng.sample(ical.WEEKDAYS, rng.randint(1, 6)))
+    usual = rng.choice([1, 1, 2, 3, 12])
+    pattern, interval = rng.choice([
+        ("DAILY", usual),
+        ("DAILY", rng.randint(1, 366)),
+        (f"WEEKLY;BYDAY={weekdays};WKST={rng.choice(['MO', 'SU'])}",
+         rng.choice([usual, usual, usual, rng.randint(1, 52)])),
+        (f"MONTHLY;BYMONTHDAY={rng.choice([-1, 29, 31, 15])},{rng.randint(1, 28)}", usual),
+        (f"MONTHLY;BYDAY={rng.choice([-1, 5, 2])}{weekday},{rng.randint(1, 4)}{weekday}", usual),
     ])
-    options.setdefault("interval", rng.choice([1, 1, 2, 3, 12]))
-    count = rng.randint(1, 12 if options["interval"] > 3 else 90)
-    return list(rrule.rrule(frequency, first, count=count, **options))
+    while not ical.begins_on(f"FREQ={pattern}", first):
+        first += timedelta(days=1)
+
+    count = rng.randint(1, 12 if interval > 3 else 90)
+    return ical.expand(f"FREQ={pattern};INTERVAL={interval};COUNT={count}", first, ical.Utc())
 
 
 def make_series(rng, number):
@@ -89,59 +93,91 @@ def make_large_series(rng):
             (series("irregular", rng.sample(range(6000), 2000)), 1999)]
 
 
-def read_events(data):
-    """Returns the file's zones, and its events by UID. An event maps names to (TZID, value)s."""
-    for line in data.split(b"\r\n"):
-        assert len(line) <= 75 and b"\n" not in line and b"\r" not in line, line
-        line.decode()  # This fails if a fold has split a character.
-
+def dateutil_zones(data):
     text = data.replace(b"\r\n ", b"").decode()
-    zones = tz.tzical(io.StringIO(text[:text.index("BEGIN:VEVENT")]))
+    defined = tz.tzical(io.StringIO(text[:text.index("BEGIN:VEVENT")]))
+    zones = {name: defined.get(name) for name in defined.keys()}
 
     # Python can't hold the 24 hours that dateutil takes for Samoa's daylight saving in 2011. Only
     # the offset from UTC matters here.
-    for name in zones.keys():
-        zones.get(name).dst = lambda _: None
-
-    events = {}
-    for body in re.findall("BEGIN:VEVENT\r\n(.*?)\r\nEND:VEVENT\r\n", text, re.S):
-        event = {}
-        for line in body.split("\r\n"):
-            name, zone, value = re.fullmatch("([A-Z-]+)(?:;TZID=([^:]+))?:(.*)", line).groups()
-            event.setdefault(name, []).append((zone, value))
-        events.setdefault(event["UID"][0][1], []).append(event)
-    return zones, events
+    for zone in zones.values():
+        zone.dst = lambda _: None
+    return {"UTC": timezone.utc, **zones}
 
 
-def check(series, most_exceptions, zones, events):
-    def times(event, name):
-        return [datetime.strptime(value, "%Y%m%dT%H%M%S").replace(tzinfo=zones.get(zone)) if zone
-                else datetime.strptime(value, "%Y%m%dT%H%M%S%z") for zone, value in event.get(name, [])]
+class Clocks:
+    """One of a file's zones, as our reader and dateutil both have to understand it."""
 
-    def instants(times):
-        return [time.astimezone(timezone.utc) for time in times]
+    def __init__(self, name, ours, theirs):
+        self.name, self.ours, self.theirs = name, ours, theirs
 
+    def times(self, event, name):
+        found = [ical.local_time(each) for each in event.all(name)]
+        assert all(zone == self.name for zone, _ in found)
+        return [local for _, local in found]
+
+    def instants(self, times):
+        found = [self.ours.instant(local) for local in times]
+        if self.theirs:
+            # The two may shift a time that the clocks skip in opposite directions.
+            real = ZoneInfo(self.name)
+            assert all(instant(local, self.theirs) == ours or existing(local, real) != local
+                       for local, ours in zip(times, found))
+        return found
+
+    def expand(self, rule, first):
+        found = ical.expand(rule, first, self.ours)
+        if self.theirs:
+            expanded = rrule.rrulestr(rule, dtstart=first.replace(tzinfo=self.theirs))
+            assert found == [start.replace(tzinfo=None) for start in expanded]
+        return found
+
+
+def check(series, most_exceptions, clocks, events):
     def supplied(text):
         return instant(datetime.fromisoformat(text), ZoneInfo(series["time_zone"]))
 
-    whole, *overrides = events[series["id"] + "@example.com"]
-    by_rule = [first] = times(whole, "DTSTART")
-    if "RRULE" in whole:
-        by_rule = list(rrule.rrulestr(whole["RRULE"][0][1], dtstart=first))
-        assert by_rule[0] == first, "DTSTART has to be one of the rule's dates"
+    whole, *overrides = events
+    by_rule = [first] = clocks.times(whole, "DTSTART")
+    if whole.all("RRULE"):
+        by_rule = clocks.expand(whole.one("RRULE").value, first)
 
-    added, excluded = times(whole, "RDATE"), times(whole, "EXDATE")
-    removed = set(instants(excluded))
-    shown = [start for start in instants(by_rule + added) if start not in removed]
-    assert sorted(shown) == sorted(map(supplied, series["starts"]))
+    added, excluded = clocks.times(whole, "RDATE"), clocks.times(whole, "EXDATE")
     assert most_exceptions is None or len(added) + len(excluded) <= most_exceptions
 
-    moves = [instants(times(event, "RECURRENCE-ID") + times(event, "DTSTART")) for event in overrides]
+    # An app may match an exclusion by its time on the clocks, or by its instant.
+    removed, removed_instants = set(excluded), set(clocks.instants(excluded))
+    shown = clocks.instants([start for start in by_rule + added if start not in removed])
+    assert sorted(shown) == sorted(map(supplied, series["starts"]))
+    assert removed_instants.isdisjoint(shown)
+    if clocks.theirs:
+        assert {instant(start, clocks.theirs) for start in excluded}.isdisjoint(shown)
+
+    moves = [clocks.instants(clocks.times(event, "RECURRENCE-ID") + clocks.times(event, "DTSTART"))
+             for event in overrides]
     assert moves == [[supplied(old), supplied(new)] for old, new in series["moves"]]
 
-    for event in [whole] + overrides:
-        title = re.sub(r"\\(.)", lambda m: "\n" if m[1] == "n" else m[1], event["SUMMARY"][0][1])
-        assert title == series["title"]
+    for event in events:
+        assert ical.text(event.one("SUMMARY").value) == series["title"]
+
+
+def check_file(data, cases):
+    calendar = ical.read(data)
+    ours, theirs = ical.zones(calendar), dateutil_zones(data) if tz else {}
+    events = {}
+    for child in calendar.children:
+        if child.kind != "VTIMEZONE":
+            assert child.kind == "VEVENT"
+            events.setdefault(ical.text(child.one("UID").value), []).append(child)
+
+    assert len(events) == len(cases)
+    for series, most_exceptions in cases:
+        name, own = series["time_zone"], events[series["id"] + "@example.com"]
+        try:
+            check(series, most_exceptions, Clocks(name, ours[name], theirs.get(name)), own)
+        except AssertionError:
+            print(series, own, file=sys.stderr)
+            raise
 
 
 def main():
@@ -153,14 +189,9 @@ def main():
         request = json.dumps([series for series, _ in cases]).encode()
         data = subprocess.run([driver], input=request, stdout=subprocess.PIPE, check=True).stdout
 
-    zones, events = read_events(data)
-    assert len(events) == len(cases) and b"UNTIL=" in data
-    for series, most_exceptions in cases:
-        try:
-            check(series, most_exceptions, zones, events)
-        except AssertionError:
-            print(series, events[series["id"] + "@example.com"], file=sys.stderr)
-            raise
+    assert b"UNTIL=" in data
+    check_file(data, cases)
+    print(f"read {len(cases)} series back, {'with' if tz else 'without'} dateutil")
 
 
 main()

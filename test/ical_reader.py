@@ -7,6 +7,7 @@ from bisect import bisect_right
 from calendar import monthrange
 from collections import namedtuple
 from datetime import datetime, timedelta, timezone
+from urllib.parse import unquote
 
 WEEKDAYS = ["MO", "TU", "WE", "TH", "FR", "SA", "SU"]
 PARAMETER = r';([A-Z]+)=(?:"([^"]*)"|([^";:,]*))'
@@ -64,6 +65,23 @@ def text(value):
     return re.sub(r"\\(.)", lambda found: "\n" if found[1] in "nN" else found[1], value)
 
 
+def person(found):
+    """Returns an address and a name, whose escapes are those of RFC 6868."""
+    assert found.parameters.keys() <= {"CN"}
+    address = re.fullmatch(r"mailto:((?:[A-Za-z0-9._~!$'()*+@-]|%[0-9A-F]{2})+)", found.value)[1]
+    escapes = {"n": "\n", "'": '"', "^": "^"}
+    name = re.sub(r"\^([n'^])", lambda escape: escapes[escape[1]], found.parameters.get("CN", ""))
+    return unquote(address, errors="strict"), name
+
+
+def duration(value):
+    """Reads an exact length. One in days or weeks would vary when the clocks change."""
+    assert re.fullmatch(r"PT(\d+H(\d+M(\d+S)?)?|\d+M(\d+S)?|\d+S)", value), value
+    units = {"H": 3600, "M": 60, "S": 1}
+    parts = re.findall(r"(\d+)([HMS])", value)
+    return timedelta(seconds=sum(int(count) * units[unit] for count, unit in parts))
+
+
 def date_time(value):
     fields = re.fullmatch(r"(\d{4})(\d\d)(\d\d)T(\d\d)(\d\d)(\d\d)", value).groups()
     return datetime(*map(int, fields))
@@ -92,19 +110,23 @@ class Zone:
     """What a VTIMEZONE says. It has no answer for a time before its first observance."""
 
     def __init__(self, component):
-        self.offsets, self.local_onsets = [], []
+        self.offsets, self.onsets, self.local_onsets = [], [], []
         for observance in component.children:
             start = date_time(observance.one("DTSTART").value)
             before = offset(observance.one("TZOFFSETFROM").value)
             after = offset(observance.one("TZOFFSETTO").value)
             assert self.offsets[-1:] in ([], [before])
             self.offsets.append(after)
+            self.onsets.append((start - before).replace(tzinfo=timezone.utc))
 
             # A time that's skipped or shown twice has the earlier offset (section 3.3.5).
             self.local_onsets.append(start + max(after - before, timedelta()))
 
     def instant(self, local):
         return (local - self._latest(self.local_onsets, local)).replace(tzinfo=timezone.utc)
+
+    def offset_at(self, instant):
+        return self._latest(self.onsets, instant)
 
     def _latest(self, onsets, time):
         assert onsets[0] <= time
@@ -114,6 +136,9 @@ class Zone:
 class Utc:
     def instant(self, local):
         return local.replace(tzinfo=timezone.utc)
+
+    def offset_at(self, _):
+        return timedelta()
 
 
 def zones(calendar):

@@ -9,6 +9,7 @@ import io
 import json
 import os
 import random
+import re
 import subprocess
 import sys
 import tempfile
@@ -26,6 +27,10 @@ except ImportError:
 ZONES = ["UTC", "Europe/Berlin", "America/New_York", "Australia/Lord_Howe", "America/Sao_Paulo",
          "Asia/Kolkata", "Pacific/Apia"]
 TIMES = [(18, 0), (9, 30), (2, 15), (1, 30), (0, 0), (23, 45)]
+DOMAINS = ["example.com", "bücher.example", "a,b;c\\n.example"]
+
+# These have a meaning in a text, a parameter or an address, or take more than one byte.
+AWKWARD = "ab,;:\\nN\"^'%=?é€🧘"
 
 
 def instant(local, zone):
@@ -57,6 +62,24 @@ def planned_starts(rng):
     return ical.expand(f"FREQ={pattern};INTERVAL={interval};COUNT={count}", first, ical.Utc())
 
 
+def make_text(rng):
+    size = rng.choice([0, rng.randint(1, 10), rng.randint(1, 120)])
+    return "".join(rng.choices(AWKWARD + " \t\r\n", k=size))
+
+
+def make_word(rng):
+    return "".join(rng.choices(AWKWARD, k=rng.randint(1, 30)))
+
+
+def make_person(rng):
+    return f"{make_word(rng)}@{make_word(rng)}", make_text(rng)
+
+
+def make_length(rng):
+    """Returns some seconds. A long session often ends after the clocks have changed."""
+    return rng.choice([0, 59, 3600, 3605, 5400, rng.randrange(86_400), rng.randrange(300 * 86_400)])
+
+
 def make_series(rng, number):
     """Returns a series, and how many exceptions the rule that it was made from would need."""
     name = rng.choice(ZONES)
@@ -74,11 +97,24 @@ def make_series(rng, number):
     moved = rng.sample(sorted(starts), min(len(starts), rng.randint(0, 2)))
     crosses_gap = any(existing(start, zone) != start for start in planned)
     series = {
-        "id": f"class-{number}",
-        "title": "".join(rng.choices("ab ,;:\\n\n\"é€🧘", k=rng.randint(1, 120))),
+        "id": f"{number} {make_word(rng)}",
+        "title": make_text(rng),
         "time_zone": name,
         "starts": [start.isoformat() for start in rng.sample(sorted(starts), len(starts))],
-        "moves": [(start.isoformat(), nearby().isoformat()) for start in moved],
+        "length": make_length(rng),
+        "updated": rng.randrange(-2**31, 2**33),
+        "revision": rng.choice([0, rng.randrange(100), 2**31 - 1]),
+        "location": make_text(rng),
+        "description": make_text(rng),
+        "moves": [{
+            "from": start.isoformat(),
+            "to": nearby().isoformat(),
+            "length": rng.choice([None, make_length(rng)]),
+            "title": rng.choice([None, make_text(rng)]),
+            "location": rng.choice([None, make_text(rng)]),
+        } for start in moved],
+        "organizer": rng.choice([None, make_person(rng)]),
+        "attendees": [make_person(rng) for _ in range(rng.randint(0, 3))],
     }
     return series, None if crosses_gap else len(starts ^ set(planned))
 
@@ -87,15 +123,22 @@ def make_large_series(rng):
     """Returns a very long regular series, and a long one with no pattern, which is the slow kind."""
     def series(name, days):
         starts = [(datetime(2027, 1, 1, 18) + timedelta(days=day)).isoformat() for day in days]
-        return {"id": name, "title": name, "time_zone": "UTC", "starts": starts, "moves": []}
+        return {**make_series(rng, name)[0], "time_zone": "UTC", "starts": starts, "moves": []}
 
     return [(series("regular", [day for day in range(100_000) if day % 100 != 50]), 1000),
             (series("irregular", rng.sample(range(6000), 2000)), 1999)]
 
 
+def make_calendars(rng):
+    """Most have few series, so that a zone's definition has little to spare."""
+    sizes = [1] * 600 + [2] * 200 + [5] * 100 + [500]
+    all_cases = [[make_series(rng, number) for number in range(size)] for size in sizes]
+    return [(rng.choice(DOMAINS), cases) for cases in all_cases + [make_large_series(rng)]]
+
+
 def dateutil_zones(data):
     text = data.replace(b"\r\n ", b"").decode()
-    defined = tz.tzical(io.StringIO(text[:text.index("BEGIN:VEVENT")]))
+    defined = tz.tzical(io.StringIO(text[:text.index("\r\nBEGIN:VEVENT")]))
     zones = {name: defined.get(name) for name in defined.keys()}
 
     # Python can't hold the 24 hours that dateutil takes for Samoa's daylight saving in 2011. Only
@@ -153,15 +196,38 @@ def check(series, most_exceptions, clocks, events):
     if clocks.theirs:
         assert {instant(start, clocks.theirs) for start in excluded}.isdisjoint(shown)
 
-    moves = [clocks.instants(clocks.times(event, "RECURRENCE-ID") + clocks.times(event, "DTSTART"))
-             for event in overrides]
-    assert moves == [[supplied(old), supplied(new)] for old, new in series["moves"]]
+    assert not whole.all("RECURRENCE-ID") and len(overrides) == len(series["moves"])
+    check_details(whole, series, shown, clocks)
+    for event, move in zip(overrides, series["moves"]):
+        assert not any(event.all(name) for name in ["RRULE", "RDATE", "EXDATE"])
+        times = clocks.instants(clocks.times(event, "RECURRENCE-ID") + clocks.times(event, "DTSTART"))
+        assert times == [supplied(move["from"]), supplied(move["to"])]
+        changes = {key: value for key, value in move.items() if value is not None}
+        check_details(event, {**series, **changes}, times[1:], clocks)
 
-    for event in events:
-        assert ical.text(event.one("SUMMARY").value) == series["title"]
+
+def check_details(event, expected, starts, clocks):
+    def with_line_feeds(text):
+        return re.sub("\r\n?", "\n", text)
+
+    length = ical.duration(event.one("DURATION").value)
+    assert length == timedelta(seconds=expected["length"])
+    for end in (start + length for start in starts):
+        assert clocks.ours.offset_at(end) == end.astimezone(ZoneInfo(clocks.name)).utcoffset()
+
+    assert ical.utc_time(event.one("DTSTAMP").value).timestamp() == expected["updated"]
+    assert event.one("SEQUENCE").value == str(expected["revision"])
+    for name, key in [("SUMMARY", "title"), ("LOCATION", "location"), ("DESCRIPTION", "description")]:
+        texts = [ical.text(found.value) for found in event.all(name)]
+        assert texts == ([with_line_feeds(expected[key])] if expected[key] else [])
+
+    organizers = [expected["organizer"]] if expected["organizer"] else []
+    for role, people in [("ORGANIZER", organizers), ("ATTENDEE", expected["attendees"])]:
+        assert ([ical.person(found) for found in event.all(role)]
+                == [(email, with_line_feeds(name)) for email, name in people])
 
 
-def check_file(data, cases):
+def check_file(data, domain, cases):
     calendar = ical.read(data)
     ours, theirs = ical.zones(calendar), dateutil_zones(data) if tz else {}
     events = {}
@@ -172,7 +238,7 @@ def check_file(data, cases):
 
     assert len(events) == len(cases)
     for series, most_exceptions in cases:
-        name, own = series["time_zone"], events[series["id"] + "@example.com"]
+        name, own = series["time_zone"], events[f"{series['id']}@{domain}"]
         try:
             check(series, most_exceptions, Clocks(name, ours[name], theirs.get(name)), own)
         except AssertionError:
@@ -181,17 +247,20 @@ def check_file(data, cases):
 
 
 def main():
-    rng = random.Random(5545)
-    cases = [make_series(rng, number) for number in range(2000)] + make_large_series(rng)
+    calendars = make_calendars(random.Random(5545))
+    request = [{"domain": domain, "all_series": [series for series, _ in cases]}
+               for domain, cases in calendars]
     with tempfile.TemporaryDirectory() as folder:
         driver = os.path.join(folder, "driver")
         subprocess.run(["stet", "build", "test/driver/main.stet", "-o", driver], check=True)
-        request = json.dumps([series for series, _ in cases]).encode()
-        data = subprocess.run([driver], input=request, stdout=subprocess.PIPE, check=True).stdout
+        reply = subprocess.run([driver], input=json.dumps(request).encode(), stdout=subprocess.PIPE,
+                               check=True)
 
-    assert b"UNTIL=" in data
-    check_file(data, cases)
-    print(f"read {len(cases)} series back, {'with' if tz else 'without'} dateutil")
+    files = [text.encode() for text in json.loads(reply.stdout)]
+    assert len(files) == len(calendars) and any(b"UNTIL=" in data for data in files)
+    for data, (domain, cases) in zip(files, calendars):
+        check_file(data, domain, cases)
+    print(f"read {len(files)} files back, {'with' if tz else 'without'} dateutil")
 
 
 main()

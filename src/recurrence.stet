@@ -11,6 +11,10 @@ pub type Recurrence {
   pub readonly added: List<LocalTime>,
   pub readonly excluded: List<LocalTime>,
 }
+  // No exception is needless: without any one of them, a calendar would show something else.
+  claim every start in @added { @yields(start) and not @rule_gives(start) }
+  claim every start in @excluded { @rule_gives(start) and not @added.has(start) }
+  claim @added.all_distinct(start => start) and @excluded.all_distinct(start => start)
 
 // Whether a calendar shows an event at `start`, by RFC 5545, section 3.8.5.
 pub spec fn Recurrence.yields(self, start: LocalTime) -> Bool {
@@ -24,11 +28,8 @@ pub spec fn Recurrence.rule_gives(self, start: LocalTime) -> Bool {
 // Works out a rule's exceptions. The result is exact for any rule, so a poor choice of rule can
 // only make it longer.
 pub fn Recurrence.new(take rule: Rule, time_of_day: TimeOfDay, starts: [LocalTime]) -> Recurrence {
+  proved require starts.all_distinct(start => start)
   claim every start: LocalTime { result.yields(start) == starts.has(start) }
-
-  // No exception is needless.
-  claim every start in result.added { starts.has(start) and not result.rule_gives(start) }
-  claim every start in result.excluded { result.rule_gives(start) and not starts.has(start) }
 
   supplied = Set.of(starts)
   added = starts.filter(start => start.time != time_of_day or not rule.has(start.date.day_number()))
@@ -51,6 +52,7 @@ pub fn Recurrence.rule_starts(self) -> List<LocalTime> {
 }
 
 fn starts_of(rule: Rule, time_of_day: TimeOfDay) -> List<LocalTime> {
+  claim result.all_distinct(start => start)
   claim every start: LocalTime {
     result.has(start) == (start.time == time_of_day and rule.gives(time.epoch_day(start.date)))
   }

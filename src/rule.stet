@@ -56,6 +56,9 @@ pub fn Rule.has(self, day: DayNumber) -> Bool {
 // Lists the days that the rule gives, in order.
 pub fn Rule.days(self) -> List<DayNumber> {
   claim every day: DayNumber { result.has(day) == @gives(day) }
+  claim every i in 0..result.size {
+    every j in 0..i { result[j] < result[i] }
+  }
 
   var found = List<DayNumber>()
   for next in @first..@last + 1 {

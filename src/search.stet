@@ -24,6 +24,7 @@ data Group { time: TimeOfDay, days: Set<DayNumber>, last: DayNumber }
 // The rule never gives a time that `is_barred`, as one that can't safely be excluded is.
 pub fn best_recurrence(starts: [LocalTime], is_barred: fn(LocalTime) -> Bool) -> Recurrence {
   require not starts.is_empty()
+  proved require starts.all_distinct(start => start)
   claim every start: LocalTime { result.yields(start) == starts.has(start) }
 
   fit = best_fit(starts, is_barred)

@@ -8,6 +8,7 @@ pub module
 import zone { LocalTime }
 import ./src/document
 import ./src/entry
+import ./src/valid
 
 // A class or other event, with all of its sessions.
 pub data Series {
@@ -74,6 +75,8 @@ pub type Problem =
 // Returns the text of an .ics file. Each series gets the identifier "ID@DOMAIN", so pass a domain
 // that you own, and always the same one. The same input always gives the same text.
 pub fn write(domain: Str, all_series: [Series]) -> Text fails BadDomain | BadSeries {
+  claim succeeds == valid.is_input(domain, all_series)
+
   document.text(entry.all(domain, all_series))
 }
 

@@ -3,6 +3,7 @@ import time
 import zone { LocalTime }
 import ../calendar_file { Person, Problem, Series }
 import ./time_zone { TimeZone }
+import ./valid
 import ./values
 
 // The instants from the start of one session to the end of the same or a later one.
@@ -12,8 +13,21 @@ pub fn Span.joined(self, other: Span) -> Span {
   Span { from: min(@from, other.from), to: max(@to, other.to) }
 }
 
+// Whether a session lies within the span, from its start to its end.
+pub spec fn Span.covers(self, start: LocalTime, length: Duration, clocks: TimeZone) -> Bool {
+  clocks.instant(start) is some(from) and @from <= from and from + length <= @to
+}
+
+pub spec fn Span.covers_series(self, series: Series, clocks: TimeZone) -> Bool {
+  (every start in series.starts { @covers(start, series.length, clocks) })
+    and every move in series.moves { @covers(move.to, move.length else series.length, clocks) }
+}
+
 // Checks a series, and returns the span of all of its sessions.
 pub fn series_span(series: Series, clocks: TimeZone) -> Span {
+  claim succeeds == valid.has_valid_fields(series, clocks)
+  claim if succeeds { result.covers_series(series, clocks) }
+
   if series.id.is_empty() or series.id.has_controls() { fail Problem.bad_id }
   if not is_in_range(series.updated) { fail Problem.out_of_range }
   for text in [series.title, series.location, series.description] { check_text(text) }
@@ -22,11 +36,22 @@ pub fn series_span(series: Series, clocks: TimeZone) -> Span {
 
   first = series.starts.first() else fail Problem.no_sessions
   var span = session_span(first, series.length, clocks)
-  for start in series.starts[1..] {
+  for at, start in series.starts[1..] {
+    invariant every earlier in 0..at + 1 {
+      valid.is_session(series.starts[earlier], series.length, clocks)
+        and span.covers(series.starts[earlier], series.length, clocks)
+    }
+
     span = span.joined(session_span(start, series.length, clocks))
   }
 
-  for move in series.moves {
+  for at, move in series.moves {
+    invariant every start in series.starts { span.covers(start, series.length, clocks) }
+    invariant every done in series.moves[..at] {
+      valid.is_move(done, series.length, clocks)
+        and span.covers(done.to, done.length else series.length, clocks)
+    }
+
     span = span.joined(session_span(move.to, move.length else series.length, clocks))
     if move.title is some(title) { check_text(title) }
     if move.location is some(location) { check_text(location) }
@@ -37,7 +62,7 @@ pub fn series_span(series: Series, clocks: TimeZone) -> Span {
 
 // Checks that each move has a session of its own to replace.
 pub fn check_moves(series: Series) {
-  claim succeeds == moves_are_sound(series)
+  claim succeeds == valid.moves_are_sound(series)
 
   starts = Set.of(series.starts)
   var moved = Set<LocalTime>()
@@ -52,14 +77,10 @@ pub fn check_moves(series: Series) {
   }
 }
 
-pub spec fn moves_are_sound(series: Series) -> Bool {
-  every at, move in series.moves {
-    series.starts.has(move.from)
-      and every earlier in 0..at { series.moves[earlier].from != move.from }
-  }
-}
-
 fn session_span(start: LocalTime, length: Duration, clocks: TimeZone) -> Span {
+  claim succeeds == valid.is_session(start, length, clocks)
+  claim if succeeds { result.covers(start, length, clocks) }
+
   if length < 0s { fail Problem.negative_length }
 
   // Apps disagree on whether such a session is earlier, later or not there at all.
@@ -75,11 +96,15 @@ fn session_span(start: LocalTime, length: Duration, clocks: TimeZone) -> Span {
 
 // A year has four digits, and many apps have no year 0.
 fn is_in_range(moment: Moment) -> Bool {
+  claim result == valid.is_in_range(moment)
+
   time.date(moment).year > 0 and moment.ms() <= time.max_millis
 }
 
 // This catches a name or an empty field in an address's place, and leaves the rest to mail servers.
 fn check_person(person: Person) {
+  claim succeeds == valid.is_person(person)
+
   check_text(person.name)
   email = person.email
   (mailbox, host) = email.cut_last('@')
@@ -89,5 +114,7 @@ fn check_person(person: Person) {
 }
 
 fn check_text(text: Str) {
+  claim succeeds == valid.is_text(text.bytes)
+
   if not values.is_writable(text) { fail Problem.control_character }
 }

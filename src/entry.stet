@@ -5,6 +5,7 @@ import ./checks { Span }
 import ./recurrence { Recurrence }
 import ./search
 import ./time_zone { TimeZone }
+import ./valid
 
 // A series that has been checked, and is ready to be written.
 pub type Entry {
@@ -15,7 +16,9 @@ pub type Entry {
   pub readonly recurrence: Recurrence,
 }
   claim every start: LocalTime { @recurrence.yields(start) == @series.starts.has(start) }
-  claim checks.moves_are_sound(@series)
+  claim identical(TimeZone.named(@series.time_zone), some(@clocks))
+  claim valid.has_valid_fields(@series, @clocks) and valid.moves_are_sound(@series)
+  claim @span.covers_series(@series, @clocks)
 
 // One VEVENT. It's the whole series, unless it `replaces` one session.
 pub data Event {
@@ -66,6 +69,7 @@ pub fn Entry.events(self) -> List<Event> {
 
 // Returns an entry for each series, in the same order.
 pub fn all(domain: Str, all_series: [Series]) -> List<Entry> {
+  claim succeeds == valid.is_input(domain, all_series)
   claim if succeeds {
     result.size == all_series.size and every at, entry in result {
       entry.series == all_series[at] and entry.uid == all_series[at].id + "@" + domain
@@ -84,8 +88,16 @@ pub fn all(domain: Str, all_series: [Series]) -> List<Entry> {
   }
 
   var entries = List<Entry>(), uids = Set<Text>()
-  for series in all_series {
+  for at, series in all_series {
+    invariant every taken in uids {
+      any earlier in 0..at { taken == all_series[earlier].id + "@" + domain }
+    }
+
     uid = series.id + "@" + domain
+    prove every other in all_series {
+      if other.id + "@" + domain == uid { other.id == series.id }
+    }
+
     if uids.has(uid) { fail BadSeries { id: series.id, problem: :duplicate_id } }
     uids.add(uid)
     entries.push(entry_for(uid, series) catch problem { fail BadSeries { id: series.id, problem } })
@@ -95,17 +107,27 @@ pub fn all(domain: Str, all_series: [Series]) -> List<Entry> {
 }
 
 fn entry_for(uid: Str, series: Series) -> Entry {
+  claim succeeds == valid.is_series(series)
   claim if succeeds { result.uid == uid and result.series == series }
 
   clocks = TimeZone.named(series.time_zone) else fail Problem.unknown_time_zone(series.time_zone)
   span = checks.series_span(series, clocks)
   checks.check_moves(series)
 
-  var starts = series.starts.sorted_by(start => (start.date, start.time))
-  starts.dedup()
+  starts = in_order(series.starts)
 
   // On the night that the clocks skip 02:30, excluding it would also remove a session at 03:30.
   instants = Set.of(starts.filter_map(start => clocks.instant(start)))
   recurrence = search.best_recurrence(starts, start => clocks.may_shift_onto(start, instants))
   Entry { uid, series, clocks, span, recurrence }
+}
+
+// Sorts the starts, and drops any repeats.
+fn in_order(starts: [LocalTime]) -> List<LocalTime> {
+  claim every start: LocalTime { result.has(start) == starts.has(start) }
+  claim result.all_distinct(start => start)
+
+  var sorted = starts.sorted_by(start => (start.date, start.time))
+  sorted.dedup()
+  sorted
 }

@@ -1,0 +1,85 @@
+// Which input a calendar file can hold faithfully. Only claims use this, and it shares no test with
+// the checks that it describes.
+import zone { LocalTime }
+import ../calendar_file { Move, Person, Series }
+import ./time_zone { TimeZone }
+
+pub spec fn is_input(domain: Str, all_series: [Series]) -> Bool {
+  is_domain(domain)
+    and all_series.all_distinct(series => series.id)
+    and every series in all_series { is_series(series) }
+}
+
+pub spec fn is_domain(domain: Str) -> Bool { is_word(domain) and not domain.bytes.has('@') }
+
+pub spec fn is_series(series: Series) -> Bool {
+  opaque
+  TimeZone.named(series.time_zone) is some(clocks)
+    and has_valid_fields(series, clocks)
+    and moves_are_sound(series)
+}
+
+pub spec fn has_valid_fields(series: Series, clocks: TimeZone) -> Bool {
+  opaque
+  series.id.size > 0
+    and lacks_controls(series.id)
+    and is_in_range(series.updated)
+    and is_text(series.title.bytes)
+    and is_text(series.location.bytes)
+    and is_text(series.description.bytes)
+    and (if series.organizer is some(organizer) { is_person(organizer) } else { true })
+    and (every attendee in series.attendees { is_person(attendee) })
+    and series.starts.size > 0
+    and (every start in series.starts { is_session(start, series.length, clocks) })
+    and every move in series.moves { is_move(move, series.length, clocks) }
+}
+
+// Each move has a session of its own to replace.
+pub spec fn moves_are_sound(series: Series) -> Bool {
+  every at, move in series.moves {
+    series.starts.has(move.from)
+      and every earlier in 0..at { series.moves[earlier].from != move.from }
+  }
+}
+
+pub spec fn is_move(move: Move, usual_length: Duration, clocks: TimeZone) -> Bool {
+  is_session(move.to, move.length else usual_length, clocks)
+    and is_text((move.title else "").bytes)
+    and is_text((move.location else "").bytes)
+}
+
+pub spec fn is_session(start: LocalTime, length: Duration, clocks: TimeZone) -> Bool {
+  opaque
+  clocks.instant(start) is some(from)
+    and start.date.year > 0
+    and start.time.ms == 0
+    and length >= 0s
+    and length.micros() % 1_000_000 == 0
+    and is_in_range(from)
+    and is_in_range(from + length)
+}
+
+// The years 1 to 9999.
+pub spec fn is_in_range(moment: Moment) -> Bool {
+  -62_135_596_800 <= moment.seconds() < 253_402_300_800
+}
+
+pub spec fn is_person(person: Person) -> Bool {
+  is_text(person.name.bytes)
+    and is_word(person.email)
+    and person.email.bytes.find_last('@') is some(at)
+    and 0 < at < person.email.size - 1
+}
+
+// Its only ASCII control characters are tabs and line breaks.
+pub spec fn is_text(text: [u8]) -> Bool {
+  every byte in text { byte is '\t' | '\n' | '\r' or (byte >= ' ' and byte != 0x7f) }
+}
+
+spec fn is_word(text: Str) -> Bool {
+  text.size > 0 and not text.bytes.has(' ') and lacks_controls(text)
+}
+
+pub spec fn lacks_controls(text: Str) -> Bool {
+  every code in utf8_chars(text) { code >= 0x20 and not 0x7f <= code <= 0x9f }
+}

@@ -1,5 +1,7 @@
 // Writes values in the forms of RFC 5545, section 3.3.
 import zone { LocalTime }
+import ./reader/value { is_printable, read_address, read_carets, read_quoted, read_text }
+import ./valid
 
 // Whether iCalendar can hold this text. It has no escape for a control character, other than a line
 // break, and allows only the tab as it is.
@@ -11,6 +13,8 @@ pub fn is_writable(text: Str) -> Bool {
 pub fn text(value: Str) -> Text {
   claim not result.bytes.has('\r') and not result.bytes.has('\n')
   claim if not value.bytes.has('\r') { read_text(result.bytes) == value.bytes }
+  claim read_text(result.bytes) == as_delivered(value.bytes)
+  claim if valid.is_text(value.bytes) { is_printable(result.bytes) }
 
   plain = with_line_feeds(value)
   var out = List<u8>()
@@ -32,8 +36,24 @@ pub fn text(value: Str) -> Text {
 pub fn parameter(value: Str) -> Text {
   claim not result.bytes.has('\r') and not result.bytes.has('\n')
   claim result.size >= 2 and not result.bytes[1..result.size - 1].has('"')
+  claim read_quoted(result.bytes) == some(as_delivered(value.bytes))
+  claim if valid.is_text(value.bytes) { is_printable(result.bytes) }
 
-  inside = with_line_feeds(value).replace("^", "^^").replace("\n", "^n").replace("\"", "^'")
+  plain = with_line_feeds(value)
+  var out = List<u8>()
+  for at, byte in plain.bytes {
+    invariant out == with_carets(plain.bytes[..at])
+
+    match byte {
+      '\n' => out.extend("^n")
+      '"' => out.extend("^'")
+      '^' => out.extend("^^")
+      else => out.push(byte)
+    }
+  }
+
+  proof carets_read_back(plain.bytes, [])
+  inside = out.into_text() else panic("escaping changes only ASCII characters")
   "\"{inside}\""
 }
 
@@ -42,7 +62,11 @@ const plain_in_address =
   ascii_set_where(c => c.is_letter() or c.is_digit() or "-._~!$'()*+@".has(c))
 
 // Returns a CAL-ADDRESS value.
-pub fn address(email: Str) -> Text { "mailto:{email.percent_encode(keep: plain_in_address)}" }
+pub fn address(email: Str) -> Text {
+  claim read_address(result.bytes) == some(email.bytes) and is_printable(result.bytes)
+
+  "mailto:{email.percent_encode(keep: plain_in_address)}"
+}
 
 // Returns a DATE-TIME value with no zone.
 pub fn local_time(at: LocalTime) -> Text { zone.format("%Y%m%dT%H%M%S", at.date.at(at.time)) }
@@ -73,23 +97,24 @@ pub fn offset(seconds: zone.OffsetSeconds) -> Text {
 
 fn with_line_feeds(value: Str) -> Text {
   claim not result.bytes.has('\r')
-  claim if not value.bytes.has('\r') { result == value }
+  claim result.bytes == as_delivered(value.bytes)
+  claim if valid.is_text(value.bytes) { valid.is_text(result.bytes) }
 
   if not value.has('\r') { return value }
   value.replace("\r\n", "\n").replace("\r", "\n")
 }
 
-// What a calendar app makes of a TEXT value. A bare comma or semicolon ends it.
-pub spec fn read_text(wire: [u8]) -> [u8] {
-  first = wire.first() else return []
-  if first is ',' | ';' { return [] }
-  if first != '\\' or wire.size < 2 { return [first] + read_text(wire[1..]) }
-  [if wire[1] is 'n' | 'N' { '\n' } else { wire[1] }] + read_text(wire[2..])
+// How a text has to arrive: as it was written, but with one kind of line break.
+pub spec fn as_delivered(text: [u8]) -> [u8] {
+  claim if not text.has('\r') { result == text }
+
+  text.replace("\r\n", "\n").replace("\r", "\n")
 }
 
 spec fn escaped(bytes: [u8]) -> [u8] {
   claim not result.has('\n')
   claim if not bytes.has('\r') { not result.has('\r') }
+  claim if valid.is_text(bytes) and not bytes.has('\r') { is_printable(result) }
 
   last = bytes.last() else return []
   escaped(bytes[..bytes.size - 1]) + match last {
@@ -103,4 +128,26 @@ proof fn reads_back(bytes: [u8], rest: [u8]) {
   claim read_text(escaped(bytes) + rest) == bytes + read_text(rest)
 
   if bytes.last() is some(last) { reads_back(bytes[..bytes.size - 1], escaped([last]) + rest) }
+}
+
+spec fn with_carets(bytes: [u8]) -> [u8] {
+  claim not result.has('\n') and not result.has('"')
+  claim if not bytes.has('\r') { not result.has('\r') }
+  claim if valid.is_text(bytes) and not bytes.has('\r') { is_printable(result) }
+
+  last = bytes.last() else return []
+  with_carets(bytes[..bytes.size - 1]) + match last {
+    '\n' => ['^', 'n']
+    '"' => ['^', '\'']
+    '^' => ['^', '^']
+    else => [last]
+  }
+}
+
+proof fn carets_read_back(bytes: [u8], rest: [u8]) {
+  claim read_carets(with_carets(bytes) + rest) == bytes + read_carets(rest)
+
+  if bytes.last() is some(last) {
+    carets_read_back(bytes[..bytes.size - 1], with_carets([last]) + rest)
+  }
 }

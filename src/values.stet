@@ -1,6 +1,7 @@
 // Writes values in the forms of RFC 5545, section 3.3.
+import time { TimeOfDay }
 import zone { LocalTime }
-import ./reader/value { is_printable, read_address, read_carets, read_quoted, read_text }
+import ./reader/value as reader
 import ./valid
 
 // Whether iCalendar can hold this text. It has no escape for a control character, other than a line
@@ -12,9 +13,9 @@ pub fn is_writable(text: Str) -> Bool {
 // Returns a TEXT value. Every kind of line break becomes \n.
 pub fn text(value: Str) -> Text {
   claim not result.bytes.has('\r') and not result.bytes.has('\n')
-  claim if not value.bytes.has('\r') { read_text(result.bytes) == value.bytes }
-  claim read_text(result.bytes) == as_delivered(value.bytes)
-  claim if valid.is_text(value.bytes) { is_printable(result.bytes) }
+  claim if not value.bytes.has('\r') { reader.read_text(result.bytes) == value.bytes }
+  claim reader.read_text(result.bytes) == as_delivered(value.bytes)
+  claim if valid.is_text(value.bytes) { reader.is_printable(result.bytes) }
 
   plain = with_line_feeds(value)
   var out = List<u8>()
@@ -36,8 +37,8 @@ pub fn text(value: Str) -> Text {
 pub fn parameter(value: Str) -> Text {
   claim not result.bytes.has('\r') and not result.bytes.has('\n')
   claim result.size >= 2 and not result.bytes[1..result.size - 1].has('"')
-  claim read_quoted(result.bytes) == some(as_delivered(value.bytes))
-  claim if valid.is_text(value.bytes) { is_printable(result.bytes) }
+  claim reader.read_quoted(result.bytes) == some(as_delivered(value.bytes))
+  claim if valid.is_text(value.bytes) { reader.is_printable(result.bytes) }
 
   plain = with_line_feeds(value)
   var out = List<u8>()
@@ -63,20 +64,50 @@ const plain_in_address =
 
 // Returns a CAL-ADDRESS value.
 pub fn address(email: Str) -> Text {
-  claim read_address(result.bytes) == some(email.bytes) and is_printable(result.bytes)
+  claim reader.read_address(result.bytes) == some(email.bytes) and reader.is_printable(result.bytes)
 
   "mailto:{email.percent_encode(keep: plain_in_address)}"
 }
 
-// Returns a DATE-TIME value with no zone.
-pub fn local_time(at: LocalTime) -> Text { zone.format("%Y%m%dT%H%M%S", at.date.at(at.time)) }
+// Returns a DATE-TIME value with no zone. It leaves out any fraction of a second.
+pub fn local_time(at: LocalTime) -> Text {
+  claim reader.read_local_time(result.bytes)
+    == some(LocalTime { ..at, time: TimeOfDay { ..at.time, ms: 0 } })
+  claim is_plain(result.bytes)
+
+  (date, clock) = (at.date, at.time)
+  "{digits(date.year, 4)}{digits(date.month, 2)}{digits(date.day, 2)}T"
+    + "{digits(clock.hour, 2)}{digits(clock.minute, 2)}{digits(clock.second, 2)}"
+}
 
 // Returns a DATE-TIME value in UTC.
-pub fn utc_time(moment: Moment) -> Text { zone.format("%Y%m%dT%H%M%SZ", moment) }
+pub fn utc_time(moment: Moment) -> Text {
+  claim if valid.is_in_range(moment) { reader.read_instant(result.bytes) == some(moment.seconds()) }
+  claim is_plain(result.bytes)
+
+  "{local_time(LocalTime { date: time.date(moment), time: time.time_of_day(moment) })}Z"
+}
+
+fn digits(number: Int, width: Int) -> Text {
+  proved require 0 <= number and ((width == 2 and number < 100) or (width == 4 and number < 10_000))
+  claim result.size == width and reader.number(result.bytes) == some(number)
+  claim is_plain(result.bytes)
+
+  proof number_reads_back(number, width)
+  number.zero_pad(width)
+}
+
+// It has only digits, capitals and signs, so it needs no escapes wherever it goes.
+pub spec fn is_plain(wire: [u8]) -> Bool {
+  every byte in wire { byte is '0'..='9' | 'A'..='Z' | '+' | '-' }
+}
 
 // Returns a DURATION value. It has no days, which vary in length, and it can't leave out the
 // minutes between hours and seconds as ISO 8601 may.
 pub fn duration(length: Duration) -> Text {
+  claim if length >= 0s { reader.read_duration(result.bytes) == some(length.seconds()) }
+  claim is_plain(result.bytes)
+
   total = length.seconds()
   (hours, minutes, seconds) = (total / 3600, total / 60 % 60, total % 60)
 
@@ -89,6 +120,8 @@ pub fn duration(length: Duration) -> Text {
 
 // Returns a UTC-OFFSET value.
 pub fn offset(seconds: zone.OffsetSeconds) -> Text {
+  claim is_plain(result.bytes)
+
   size = seconds.abs()
   sign = if seconds < 0 { "-" } else { "+" }
   odd_seconds = if size % 60 == 0 { "" } else { (size % 60).zero_pad(2) }
@@ -114,7 +147,7 @@ pub spec fn as_delivered(text: [u8]) -> [u8] {
 spec fn escaped(bytes: [u8]) -> [u8] {
   claim not result.has('\n')
   claim if not bytes.has('\r') { not result.has('\r') }
-  claim if valid.is_text(bytes) and not bytes.has('\r') { is_printable(result) }
+  claim if valid.is_text(bytes) and not bytes.has('\r') { reader.is_printable(result) }
 
   last = bytes.last() else return []
   escaped(bytes[..bytes.size - 1]) + match last {
@@ -125,7 +158,7 @@ spec fn escaped(bytes: [u8]) -> [u8] {
 }
 
 proof fn reads_back(bytes: [u8], rest: [u8]) {
-  claim read_text(escaped(bytes) + rest) == bytes + read_text(rest)
+  claim reader.read_text(escaped(bytes) + rest) == bytes + reader.read_text(rest)
 
   if bytes.last() is some(last) { reads_back(bytes[..bytes.size - 1], escaped([last]) + rest) }
 }
@@ -133,7 +166,7 @@ proof fn reads_back(bytes: [u8], rest: [u8]) {
 spec fn with_carets(bytes: [u8]) -> [u8] {
   claim not result.has('\n') and not result.has('"')
   claim if not bytes.has('\r') { not result.has('\r') }
-  claim if valid.is_text(bytes) and not bytes.has('\r') { is_printable(result) }
+  claim if valid.is_text(bytes) and not bytes.has('\r') { reader.is_printable(result) }
 
   last = bytes.last() else return []
   with_carets(bytes[..bytes.size - 1]) + match last {
@@ -145,7 +178,7 @@ spec fn with_carets(bytes: [u8]) -> [u8] {
 }
 
 proof fn carets_read_back(bytes: [u8], rest: [u8]) {
-  claim read_carets(with_carets(bytes) + rest) == bytes + read_carets(rest)
+  claim reader.read_carets(with_carets(bytes) + rest) == bytes + reader.read_carets(rest)
 
   if bytes.last() is some(last) {
     carets_read_back(bytes[..bytes.size - 1], with_carets([last]) + rest)

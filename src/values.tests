@@ -1,3 +1,5 @@
+import ./helpers { at }
+
 test "text is escaped" {
   expect text(`Tea, cake; C:\new`) == `Tea\, cake\; C:\\new`
   expect text("a\nb\r\nc\rd") == `a\nb\nc\nd`
@@ -27,4 +29,10 @@ test "a duration follows iCalendar's grammar" {
 test "an address is a mailto URI" {
   expect address("o'neil+yoga@example.com") == "mailto:o'neil+yoga@example.com"
   expect address("zoë?cc=a,b%@example.com") == "mailto:zo%C3%AB%3Fcc%3Da%2Cb%25@example.com"
+}
+
+test "a time has every digit, and no fraction of a second" {
+  expect local_time(at("0001-02-03T04:05:06")) == "00010203T040506"
+  expect utc_time(Moment.from_ms(time.max_millis)) == "99991231T235959Z"
+  expect utc_time(Moment.from_ms(-1)) == "19691231T235959Z"
 }

@@ -8,6 +8,7 @@ pub module
 import zone { LocalTime }
 import ./src/document
 import ./src/entry
+import ./src/reader/folding { is_folded }
 import ./src/valid
 
 // A class or other event, with all of its sessions.
@@ -76,6 +77,7 @@ pub type Problem =
 // that you own, and always the same one. The same input always gives the same text.
 pub fn write(domain: Str, all_series: [Series]) -> Text fails BadDomain | BadSeries {
   claim succeeds == valid.is_input(domain, all_series)
+  claim if succeeds { is_folded(result.bytes) }
 
   document.text(entry.all(domain, all_series))
 }

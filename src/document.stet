@@ -3,26 +3,31 @@ import zone { LocalTime }
 import ../calendar_file { Person }
 import ./checks { Span }
 import ./entry { Entry, Event }
-import ./lines
+import ./lines { Lines }
+import ./reader/folding { is_folded }
+import ./reader/value { is_printable }
 import ./time_zone { TimeZone }
+import ./valid
 import ./values
 
 pub fn text(entries: [Entry]) -> Text {
-  var out = ""
-  lines.add(edit out, "BEGIN:VCALENDAR")
-  lines.add(edit out, "VERSION:2.0")
-  lines.add(edit out, "PRODID:-//Calendar File Builder//calendar_file//EN")
+  claim is_folded(result.bytes)
+
+  var out = Lines()
+  out.add("BEGIN:VCALENDAR")
+  out.add("VERSION:2.0")
+  out.add("PRODID:-//Calendar File Builder//calendar_file//EN")
   write_zones(edit out, entries)
   for entry in entries {
     for event in entry.events() { write_event(edit out, entry, event) }
   }
 
-  lines.add(edit out, "END:VCALENDAR")
-  out
+  out.add("END:VCALENDAR")
+  out.text
 }
 
 // Defines each zone once, for as long as any series uses it.
-fn write_zones(edit out: Text, entries: [Entry]) {
+fn write_zones(edit out: Lines, entries: [Entry]) {
   var zones = Map<Text, (TimeZone, Span)>()
   for entry in entries {
     if entry.clocks.is_utc() { continue }
@@ -40,16 +45,18 @@ fn write_zones(edit out: Text, entries: [Entry]) {
 }
 
 // A moved session inherits nothing from its series, so every event is written in full.
-fn write_event(edit out: Text, entry: Entry, event: Event) {
-  lines.add(edit out, "BEGIN:VEVENT")
-  lines.add(edit out, "UID:{values.text(event.uid)}")
-  lines.add(edit out, "DTSTAMP:{values.utc_time(entry.series.updated)}")
-  lines.add(edit out, "SEQUENCE:{entry.series.revision}")
-  lines.add(edit out, entry.clocks.property("DTSTART", event.start))
-  lines.add(edit out, "DURATION:{values.duration(event.length)}")
+fn write_event(edit out: Lines, entry: Entry, event: Event) {
+  proved require event.is_valid()
+
+  out.add("BEGIN:VEVENT")
+  out.add("UID:{values.text(event.uid)}")
+  out.add("DTSTAMP:{values.utc_time(entry.series.updated)}")
+  out.add("SEQUENCE:{entry.series.revision}")
+  out.add(entry.clocks.property("DTSTART", event.start))
+  out.add("DURATION:{values.duration(event.length)}")
 
   match event.replaces {
-    some(original) => lines.add(edit out, entry.clocks.property("RECURRENCE-ID", original))
+    some(original) => out.add(entry.clocks.property("RECURRENCE-ID", original))
     none => write_recurrence(edit out, entry)
   }
 
@@ -58,10 +65,10 @@ fn write_event(edit out: Text, entry: Entry, event: Event) {
   write_text(edit out, "DESCRIPTION", entry.series.description)
   if entry.series.organizer is some(organizer) { write_person(edit out, "ORGANIZER", organizer) }
   for attendee in entry.series.attendees { write_person(edit out, "ATTENDEE", attendee) }
-  lines.add(edit out, "END:VEVENT")
+  out.add("END:VEVENT")
 }
 
-fn write_recurrence(edit out: Text, entry: Entry) {
+fn write_recurrence(edit out: Lines, entry: Entry) {
   recurrence = entry.recurrence
   rule_starts = recurrence.rule_starts()
 
@@ -71,24 +78,30 @@ fn write_recurrence(edit out: Text, entry: Entry) {
     return
   }
 
-  lines.add(edit out, "RRULE:{recurrence.rule.parts()};{rule_end(rule_starts, entry.clocks)}")
-  for start in recurrence.added { lines.add(edit out, entry.clocks.property("RDATE", start)) }
-  for start in recurrence.excluded { lines.add(edit out, entry.clocks.property("EXDATE", start)) }
+  out.add("RRULE:{recurrence.rule.parts()};{rule_end(rule_starts, entry.clocks)}")
+  for start in recurrence.added { out.add(entry.clocks.property("RDATE", start)) }
+  for start in recurrence.excluded { out.add(entry.clocks.property("EXDATE", start)) }
 }
 
 // A COUNT stays right if the zone's laws change, so it's the first choice. But apps disagree on
 // whether a time that the clocks skip is counted, so a rule that gives one ends with UNTIL.
 fn rule_end(rule_starts: [LocalTime], clocks: TimeZone) -> Text {
+  claim is_printable(result.bytes)
+
   instants = rule_starts.filter_map(start => clocks.instant(start))
   if instants.size == rule_starts.size { return "COUNT={instants.size}" }
   "UNTIL={values.utc_time(instants.last() else panic("a rule ends on a supplied start"))}"
 }
 
-fn write_person(edit out: Text, role: Str, person: Person) {
+fn write_person(edit out: Lines, role: Str, person: Person) {
+  proved require values.is_name(role.bytes) and valid.is_text(person.name.bytes)
+
   name = if person.name.is_empty() { "" } else { ";CN={values.parameter(person.name)}" }
-  lines.add(edit out, "{role}{name}:{values.address(person.email)}")
+  out.add("{role}{name}:{values.address(person.email)}")
 }
 
-fn write_text(edit out: Text, name: Str, value: Str) {
-  if not value.is_empty() { lines.add(edit out, "{name}:{values.text(value)}") }
+fn write_text(edit out: Lines, name: Str, value: Str) {
+  proved require values.is_name(name.bytes) and valid.is_text(value.bytes)
+
+  if not value.is_empty() { out.add("{name}:{values.text(value)}") }
 }

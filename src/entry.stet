@@ -16,6 +16,7 @@ pub type Entry {
   pub readonly recurrence: Recurrence,
 }
   claim every start: LocalTime { @recurrence.yields(start) == @series.starts.has(start) }
+  claim valid.is_text(@uid.bytes)
   claim identical(TimeZone.named(@series.time_zone), some(@clocks))
   claim valid.has_valid_fields(@series, @clocks) and valid.moves_are_sound(@series)
   claim @span.covers_series(@series, @clocks)
@@ -30,9 +31,14 @@ pub data Event {
   location: Text,
 }
 
+pub spec fn Event.is_valid(self) -> Bool {
+  valid.is_text(@uid.bytes) and valid.is_text(@title.bytes) and valid.is_text(@location.bytes)
+}
+
 // Returns the series' own event, and then one for each move.
 pub fn Entry.events(self) -> List<Event> {
   claim result.size == 1 + @series.moves.size and every event in result { event.uid == @uid }
+  claim every event in result { event.is_valid() }
   claim result[0].replaces is none and @recurrence.rule_gives(result[0].start)
   claim every at, move in @series.moves {
     result[at + 1].replaces == move.from and result[at + 1].start == move.to
@@ -107,6 +113,7 @@ pub fn all(domain: Str, all_series: [Series]) -> List<Entry> {
 }
 
 fn entry_for(uid: Str, series: Series) -> Entry {
+  proved require if valid.lacks_controls(series.id) { valid.is_text(uid.bytes) }
   claim succeeds == valid.is_series(series)
   claim if succeeds { result.uid == uid and result.series == series }
 

@@ -1,7 +1,7 @@
 fn folded(line: Str) -> Text {
-  var out = ""
-  add(edit out, line)
-  out
+  var out = Lines()
+  out.add(line)
+  out.text
 }
 
 test "a line is folded only when it has more than 75 bytes" {

@@ -1,5 +1,6 @@
 // Repeat rules, as in RFC 5545, section 3.3.10: which days one gives, and how it's written.
 import time { Date, DayNumber }
+import ./reader/value { is_printable }
 
 pub type Weekday = Int where 1 <= it <= 7  // 1 is Monday.
 
@@ -70,6 +71,8 @@ pub fn Rule.days(self) -> List<DayNumber> {
 
 // Returns an RRULE's value, without the COUNT or UNTIL that ends it.
 pub fn Rule.parts(self) -> Text {
+  claim is_printable(result.bytes)
+
   every_nth = if @interval == 1 { "" } else { ";INTERVAL={@interval}" }
 
   match @pattern {

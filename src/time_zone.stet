@@ -1,13 +1,25 @@
 // A named time zone, as calendar apps will read it.
 import tzdata
 import zone { LocalTime, Offset, Zone }
-import ./lines
+import ./lines { Lines }
+import ./reader/value { is_printable }
 import ./values
 
 pub type TimeZone { pub readonly name: Text, clocks: Zone }
+  claim every byte in @name.bytes { is_in_names(byte) }
+
+// A name that has only these needs no quotes or escapes. Every IANA name does.
+pub fn is_in_names(byte: u8) -> Bool {
+  byte is 'a'..='z' | 'A'..='Z' | '0'..='9' | '/' | '_' | '+' | '-'
+}
 
 // Returns the zone with this IANA name.
-pub fn TimeZone.named(name: Str) -> TimeZone? { TimeZone { name, clocks: try tzdata.load(name) } }
+pub fn TimeZone.named(name: Str) -> TimeZone? {
+  claim if result is some(found) { found.name == name }
+
+  if not name.bytes.all(is_in_names) { return none }
+  TimeZone { name, clocks: try tzdata.load(name) }
+}
 
 // A time in UTC is marked with a Z, and needs no VTIMEZONE.
 pub fn TimeZone.is_utc(self) -> Bool { @name == "UTC" }
@@ -30,14 +42,16 @@ pub fn TimeZone.may_shift_onto(self, at: LocalTime, instants: Set<Moment>) -> Bo
 
 // Returns the line for a property whose value is a time in this zone.
 pub fn TimeZone.property(self, name: Str, at: LocalTime) -> Text {
+  claim if values.is_name(name.bytes) { is_printable(result.bytes) and result.starts_with(name) }
+
   value = values.local_time(at)
   if @is_utc() { "{name}:{value}Z" } else { "{name};TZID={@name}:{value}" }
 }
 
 // Appends a VTIMEZONE that gives the offset at every instant from `from` through `to`.
-pub fn TimeZone.write(self, edit out: Text, from: Moment, to: Moment) {
-  lines.add(edit out, "BEGIN:VTIMEZONE")
-  lines.add(edit out, "TZID:{@name}")
+pub fn TimeZone.write(self, edit out: Lines, from: Moment, to: Moment) {
+  out.add("BEGIN:VTIMEZONE")
+  out.add("TZID:{@name}")
 
   // If the clocks had never changed before `from`, the first observance begins there.
   var onset = @clocks.previous_change(from) else from
@@ -48,15 +62,18 @@ pub fn TimeZone.write(self, edit out: Text, from: Moment, to: Moment) {
     onset = next
   }
 
-  lines.add(edit out, "END:VTIMEZONE")
+  out.add("END:VTIMEZONE")
 }
 
-fn write_observance(edit out: Text, onset: Moment, before: Offset, after: Offset) {
+fn write_observance(edit out: Lines, onset: Moment, before: Offset, after: Offset) {
+  if not values.is_writable(after.name) { panic("the tz database's abbreviations are plain text") }
   kind = if after.dst { "DAYLIGHT" } else { "STANDARD" }
-  lines.add(edit out, "BEGIN:{kind}")
-  lines.add(edit out, "DTSTART:{before.format("%Y%m%dT%H%M%S", onset)}")
-  lines.add(edit out, "TZOFFSETFROM:{values.offset(before.seconds)}")
-  lines.add(edit out, "TZOFFSETTO:{values.offset(after.seconds)}")
-  lines.add(edit out, "TZNAME:{values.text(after.name)}")
-  lines.add(edit out, "END:{kind}")
+  out.add("BEGIN:{kind}")
+  out.add(
+    "DTSTART:{values.local_time(values.in_utc(onset + Duration.from_seconds(before.seconds)))}"
+  )
+  out.add("TZOFFSETFROM:{values.offset(before.seconds)}")
+  out.add("TZOFFSETTO:{values.offset(after.seconds)}")
+  out.add("TZNAME:{values.text(after.name)}")
+  out.add("END:{kind}")
 }

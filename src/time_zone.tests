@@ -7,9 +7,9 @@ fn moment(text: Str) -> Moment { time.parse(text) else panic("not a timestamp") 
 
 // Returns a VTIMEZONE's lines, joined by spaces.
 fn definition(name: Str, from: Str, to: Str) -> Text {
-  var out = ""
+  var out = Lines()
   named(name).write(edit out, moment(from), moment(to))
-  out.lines().join(" ")
+  out.text.lines().join(" ")
 }
 
 test "a skipped time has no instant, and a repeated one means the first" {
@@ -22,7 +22,7 @@ test "a time names its zone, unless that's UTC" {
   start = at("2027-01-05T18:00:30")
   expect named("Asia/Tokyo").property("RDATE", start) == "RDATE;TZID=Asia/Tokyo:20270105T180030"
   expect named("UTC").property("RDATE", start) == "RDATE:20270105T180030Z"
-  expect TimeZone.named("Mars/Olympus") is none
+  expect TimeZone.named(each("Mars/Olympus", "", "Asia/Tokyo\r\nX:1")) is none
 }
 
 test "a definition has the change before its span, and each one in it" {

@@ -81,5 +81,19 @@ spec fn is_word(text: Str) -> Bool {
 }
 
 pub spec fn lacks_controls(text: Str) -> Bool {
+  claim if result { is_text(text.bytes) } by { ascii_bytes_are_chars(text.bytes) }
+
   every code in utf8_chars(text) { code >= 0x20 and not 0x7f <= code <= 0x9f }
+}
+
+proof fn ascii_bytes_are_chars(text: [u8]) {
+  require is_utf8(text)
+  claim every byte in text { byte >= 128 or utf8_chars(text).has(Int(byte)) }
+
+  prove every at in 0..text.size {
+    if text[at] < 128 { utf8_chars(text).has(Int(text[at])) }
+  } by {
+    utf8_chars_around(text, at, _ => false)
+    utf8_chars_join(text[..at], text[at..])
+  }
 }

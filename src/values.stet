@@ -7,6 +7,8 @@ import ./valid
 // Whether iCalendar can hold this text. It has no escape for a control character, other than a line
 // break, and allows only the tab as it is.
 pub fn is_writable(text: Str) -> Bool {
+  claim result == valid.is_text(text.bytes)
+
   text.bytes.all(byte => byte is '\t' | '\n' | '\r' or (byte >= ' ' and byte != 0x7f))
 }
 
@@ -85,7 +87,11 @@ pub fn utc_time(moment: Moment) -> Text {
   claim if valid.is_in_range(moment) { reader.read_instant(result.bytes) == some(moment.seconds()) }
   claim is_plain(result.bytes)
 
-  "{local_time(LocalTime { date: time.date(moment), time: time.time_of_day(moment) })}Z"
+  "{local_time(in_utc(moment))}Z"
+}
+
+pub fn in_utc(moment: Moment) -> LocalTime {
+  LocalTime { date: time.date(moment), time: time.time_of_day(moment) }
 }
 
 fn digits(number: Int, width: Int) -> Text {
@@ -100,6 +106,11 @@ fn digits(number: Int, width: Int) -> Text {
 // It has only digits, capitals and signs, so it needs no escapes wherever it goes.
 pub spec fn is_plain(wire: [u8]) -> Bool {
   every byte in wire { byte is '0'..='9' | 'A'..='Z' | '+' | '-' }
+}
+
+// It can be a property's name.
+pub spec fn is_name(name: [u8]) -> Bool {
+  name.size > 0 and every byte in name { byte is 'A'..='Z' | '-' }
 }
 
 // Returns a DURATION value. It has no days, which vary in length, and it can't leave out the

@@ -1,6 +1,6 @@
 // The patterns that the search tries.
 import time { Date, DayNumber }
-import ./rule { ByDate, ByWeekday, Interval, Pattern, Weekday, Weekly, final }
+import ./rule { ByDate, ByWeekday, Interval, MonthDate, Ordinal, Pattern, Weekday, Weekly, final }
 
 // Lists the patterns that could suit these days, with those that read best first. It leaves out any
 // that names a day with no session, since it would do as well without that one.
@@ -30,7 +30,7 @@ fn weekly(weekdays: [Weekday]) -> List<Pattern> {
 
 // One or two dates of the month, such as the 15th and the last.
 fn by_date(days: [DayNumber]) -> List<Pattern> {
-  var dates = unique_sorted(days.map(day => Int(Date.from_day_number(day).day)))
+  var dates = unique_sorted(days.map(day => MonthDate(Date.from_day_number(day).day)))
   month_end: Pattern = :monthly_by_date(ByDate { dates: [final] })
 
   // "The last day" goes ahead of the dates that some months lack.
@@ -42,7 +42,8 @@ fn by_date(days: [DayNumber]) -> List<Pattern> {
 // One or two of a weekday's places in the month, such as the first and third Tuesday. With three, a
 // weekly class that skips a holiday would be shown as a monthly one.
 fn by_weekday(days: [DayNumber], weekday: Weekday) -> List<Pattern> {
-  places = [1, 2, 3, 4, final, 5].filter(ordinal => {
+  all_places: [Ordinal; 6] = [1, 2, 3, 4, final, 5]
+  places = all_places.filter(ordinal => {
     alone: Pattern = :monthly_by_weekday(ByWeekday { ordinals: [ordinal], weekday })
     days.any(day => alone.picks(day))
   })
@@ -80,8 +81,8 @@ fn subsets<T: Copy + Owned>(items: [T]) -> List<List<T>> {
   found
 }
 
-fn ones_and_pairs(items: [Int]) -> List<List<Int>> {
-  var found = List<List<Int>>()
+fn ones_and_pairs<T: Copy + Owned>(items: [T]) -> List<List<T>> {
+  var found = List<List<T>>()
   for at, item in items {
     found.push([item])
     for later in items[at + 1..] { found.push([item, later]) }

@@ -1,6 +1,10 @@
 // Repeat rules, as in RFC 5545, section 3.3.10: which days one gives, and how it's written.
 import time { Date, DayNumber }
+import ./reader/repeat { ByDay, Repeat, read_repeat }
 import ./reader/value { is_printable }
+import ./values
+
+part proofs/rule
 
 pub type Weekday = Int where 1 <= it <= 7  // 1 is Monday.
 
@@ -10,10 +14,14 @@ pub type Pattern = daily | weekly(Weekly) | monthly_by_date(ByDate) | monthly_by
 
 // `week_start` decides which weekdays share a week, when a rule skips weeks.
 pub data Weekly { weekdays: List<Weekday>, week_start: Weekday = 1 }
-pub data ByDate { dates: List<Int> }
-pub data ByWeekday { ordinals: List<Int>, weekday: Weekday }
+pub data ByDate { dates: List<MonthDate> }
+pub data ByWeekday { ordinals: List<Ordinal>, weekday: Weekday }
 
 pub const final = -1
+
+// An app would count any other negative number from the end of the month.
+pub type MonthDate = Int where it == final or 1 <= it <= 31
+pub type Ordinal = Int where it == final or 1 <= it <= 5
 
 pub type Interval = Int where 1 <= it <= 366
 
@@ -69,28 +77,121 @@ pub fn Rule.days(self) -> List<DayNumber> {
   found
 }
 
+// Whether an app that reads `stated` finds this rule's days, and has yet to be told where they end.
+pub spec fn Rule.is_stated_by(self, stated: Repeat) -> Bool {
+  stated.count is none and stated.until is none and every day: DayNumber {
+    @gives(day) == (stated.matches(@first, day) and day <= @last)
+  }
+}
+
 // Returns an RRULE's value, without the COUNT or UNTIL that ends it.
 pub fn Rule.parts(self) -> Text {
   claim is_printable(result.bytes)
+  claim read_repeat(result.bytes) is some(stated) and @is_stated_by(stated)
 
-  every_nth = if @interval == 1 { "" } else { ";INTERVAL={@interval}" }
+  var out = frequency_part(@pattern)
+  if @interval != 1 {
+    proof number_reads_back(@interval, 0)
+    add_part(edit out, "INTERVAL", "{@interval}")
+  }
 
   match @pattern {
-    :daily => "FREQ=DAILY{every_nth}"
+    :daily => {}
     :weekly(weekly) => {
-      codes = weekly.weekdays.map(code).join(",")
-      week_start = if @interval == 1 { "" } else { ";WKST={code(weekly.week_start)}" }
-      "FREQ=WEEKLY{every_nth};BYDAY={codes}{week_start}"
+      add_part(edit out, "BYDAY", weekday_list(weekly.weekdays))
+      if @interval != 1 { add_part(edit out, "WKST", code(weekly.week_start)) }
     }
-    :monthly_by_date(by) => {
-      dates = by.dates.map(date => "{date}").join(",")
-      "FREQ=MONTHLY{every_nth};BYMONTHDAY={dates}"
-    }
-    :monthly_by_weekday(by) => {
-      codes = by.ordinals.map(ordinal => "{ordinal}{code(by.weekday)}").join(",")
-      "FREQ=MONTHLY{every_nth};BYDAY={codes}"
-    }
+    :monthly_by_date(by) => add_part(edit out, "BYMONTHDAY", date_list(by.dates))
+    :monthly_by_weekday(by) => add_part(edit out, "BYDAY", ordinal_list(by))
   }
+
+  prove read_repeat(out.bytes) == some(@as_repeat())
+  proof states_its_days(self)
+  out
+}
+
+// Appends a part to an RRULE's value.
+pub fn add_part(edit out: Text, name: Str, value: Str) {
+  proved require is_part(name.bytes) and is_part(value.bytes)
+  claim if is_printable((old out).bytes) { is_printable(out.bytes) }
+  claim if read_repeat((old out).bytes) is some(before) {
+    read_repeat(out.bytes) == before.with_part(name.bytes, value.bytes)
+  }
+
+  proof parts_join(out.bytes, ';', name.bytes + "=" + value.bytes)
+  proof cut_join(name.bytes, '=', value.bytes)
+  out.add(";{name}={value}")
+}
+
+pub spec fn is_part(wire: [u8]) -> Bool {
+  every byte in wire { byte is '0'..='9' | 'A'..='Z' | '+' | '-' | ',' }
+}
+
+fn frequency_part(pattern: Pattern) -> Text {
+  claim is_printable(result.bytes)
+  claim read_repeat(result.bytes) == some(Repeat { frequency: pattern.frequency() })
+
+  match pattern {
+    :daily => "FREQ=DAILY"
+    :weekly(_) => "FREQ=WEEKLY"
+    :monthly_by_date(_) | :monthly_by_weekday(_) => "FREQ=MONTHLY"
+  }
+}
+
+fn weekday_list(weekdays: [Weekday]) -> Text {
+  claim is_part(result.bytes)
+  claim if weekdays.size > 0 {
+    repeat.read_by_days(result.bytes.parts(',')) == some(every_week(weekdays))
+  }
+
+  items = weekdays.map(weekday => "{code(weekday)}")
+  proof by_days_read_back(bytes_of(items), every_week(weekdays))
+  comma_list(items)
+}
+
+fn date_list(dates: [MonthDate]) -> Text {
+  claim is_part(result.bytes)
+  claim if dates.size > 0 {
+    repeat.read_dates(result.bytes.parts(',')) == some(as_numbers(dates))
+  }
+
+  items = dates.map(date => numeral(date))
+  proof dates_read_back(bytes_of(items), as_numbers(dates))
+  comma_list(items)
+}
+
+fn ordinal_list(by: ByWeekday) -> Text {
+  claim is_part(result.bytes)
+  claim if by.ordinals.size > 0 {
+    repeat.read_by_days(result.bytes.parts(',')) == some(in_places(by.ordinals, by.weekday))
+  }
+
+  items = by.ordinals.map(ordinal => placed_code(ordinal, by.weekday))
+  proof by_days_read_back(bytes_of(items), in_places(by.ordinals, by.weekday))
+  comma_list(items)
+}
+
+fn placed_code(ordinal: Ordinal, weekday: Weekday) -> Text {
+  claim values.is_plain(result.bytes)
+  claim repeat.read_by_day(result.bytes) == some(ByDay { ordinal: Int(ordinal), weekday })
+
+  "{numeral(ordinal)}{code(weekday)}"
+}
+
+fn numeral(number: Int) -> Text {
+  claim values.is_plain(result.bytes) and parsed_int(result.bytes) == some(number)
+
+  proof int_reads_back(number, 0)
+  "{number}"
+}
+
+fn comma_list(items: [Text]) -> Text {
+  proved require every item in items { values.is_plain(item.bytes) }
+  claim is_part(result.bytes)
+  claim if items.size > 0 { result.bytes.parts(',') == bytes_of(items) }
+
+  proof splits_again(bytes_of(items))
+  items.join(",")
 }
 
 // Whether the pattern picks this day, if its period isn't skipped.
@@ -147,4 +248,9 @@ fn days_left_in_month(date: Date) -> Int { time.days_in_month(date.year, date.mo
 
 const weekday_codes: [Str; 7] = ["MO", "TU", "WE", "TH", "FR", "SA", "SU"]
 
-fn code(weekday: Weekday) -> Str { weekday_codes[weekday - 1] }
+fn code(weekday: Weekday) -> Str {
+  claim repeat.read_weekday(result.bytes) == some(weekday)
+  claim result.size == 2 and every byte in result.bytes { byte is 'A'..='Z' }
+
+  weekday_codes[weekday - 1]
+}

@@ -1,11 +1,10 @@
 // Lays out the text of a calendar.
-import zone { LocalTime }
 import ../calendar_file { Person }
 import ./checks { Span }
 import ./entry { Entry, Event }
 import ./lines { Lines }
 import ./reader/folding { is_folded }
-import ./reader/value { is_printable }
+import ./rule_end { ended_rule }
 import ./time_zone { TimeZone }
 import ./valid
 import ./values
@@ -78,19 +77,9 @@ fn write_recurrence(edit out: Lines, entry: Entry) {
     return
   }
 
-  out.add("RRULE:{recurrence.rule.parts()};{rule_end(rule_starts, entry.clocks)}")
+  out.add("RRULE:{ended_rule(recurrence, rule_starts, entry.clocks)}")
   for start in recurrence.added { out.add(entry.clocks.property("RDATE", start)) }
   for start in recurrence.excluded { out.add(entry.clocks.property("EXDATE", start)) }
-}
-
-// A COUNT stays right if the zone's laws change, so it's the first choice. But apps disagree on
-// whether a time that the clocks skip is counted, so a rule that gives one ends with UNTIL.
-fn rule_end(rule_starts: [LocalTime], clocks: TimeZone) -> Text {
-  claim is_printable(result.bytes)
-
-  instants = rule_starts.filter_map(start => clocks.instant(start))
-  if instants.size == rule_starts.size { return "COUNT={instants.size}" }
-  "UNTIL={values.utc_time(instants.last() else panic("a rule ends on a supplied start"))}"
 }
 
 fn write_person(edit out: Lines, role: Str, person: Person) {

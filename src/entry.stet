@@ -16,6 +16,7 @@ pub type Entry {
   pub readonly recurrence: Recurrence,
 }
   claim every start: LocalTime { @recurrence.yields(start) == @series.starts.has(start) }
+  claim @series.starts.has(@recurrence.first()) and @series.starts.has(@recurrence.last())
   claim valid.is_text(@uid.bytes)
   claim identical(TimeZone.named(@series.time_zone), some(@clocks))
   claim valid.has_valid_fields(@series, @clocks) and valid.moves_are_sound(@series)

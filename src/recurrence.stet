@@ -30,6 +30,7 @@ pub spec fn Recurrence.rule_gives(self, start: LocalTime) -> Bool {
 pub fn Recurrence.new(take rule: Rule, time_of_day: TimeOfDay, starts: [LocalTime]) -> Recurrence {
   proved require starts.all_distinct(start => start)
   claim every start: LocalTime { result.yields(start) == starts.has(start) }
+  claim result.rule == rule and result.time == time_of_day
 
   supplied = Set.of(starts)
   added = starts.filter(start => start.time != time_of_day or not rule.has(start.date.day_number()))
@@ -44,15 +45,25 @@ pub fn Recurrence.first(self) -> LocalTime {
   LocalTime { date: Date.from_day_number(@rule.first), time: @time }
 }
 
+// The latest time that the rule may give.
+pub fn Recurrence.last(self) -> LocalTime {
+  LocalTime { date: Date.from_day_number(@rule.last), time: @time }
+}
+
+pub spec fn Recurrence.lists_rule(self, starts: [LocalTime]) -> Bool {
+  starts.size == @rule.day_count()
+    and every start: LocalTime { starts.has(start) == @rule_gives(start) }
+}
+
 // Lists what the rule gives, before any exceptions.
 pub fn Recurrence.rule_starts(self) -> List<LocalTime> {
-  claim every start: LocalTime { result.has(start) == @rule_gives(start) }
+  claim @lists_rule(result)
 
   starts_of(@rule, @time)
 }
 
 fn starts_of(rule: Rule, time_of_day: TimeOfDay) -> List<LocalTime> {
-  claim result.all_distinct(start => start)
+  claim result.all_distinct(start => start) and result.size == rule.day_count()
   claim every start: LocalTime {
     result.has(start) == (start.time == time_of_day and rule.gives(time.epoch_day(start.date)))
   }

@@ -62,15 +62,20 @@ pub fn Rule.has(self, day: DayNumber) -> Bool {
     and @pattern.picks(day)
 }
 
+pub spec fn Rule.day_count(self) -> Int { range_list(@first, @last + 1).count(day => @gives(day)) }
+
 // Lists the days that the rule gives, in order.
 pub fn Rule.days(self) -> List<DayNumber> {
   claim every day: DayNumber { result.has(day) == @gives(day) }
+  claim result.size == @day_count()
   claim every i in 0..result.size {
     every j in 0..i { result[j] < result[i] }
   }
 
   var found = List<DayNumber>()
   for next in @first..@last + 1 {
+    invariant found.size == range_list(@first, next).count(day => @gives(day))
+
     if @has(next) { found.push(next) }
   }
 

@@ -15,6 +15,15 @@ fn Score.beats(self, other: Score) -> Bool { (@saved(), @hits) > (other.saved(),
 
 data Fit { rule: Rule, time: TimeOfDay, score: Score }
 
+spec fn Fit.has_ends_among(self, starts: [LocalTime]) -> Bool {
+  starts.has(LocalTime { date: time.date_of_epoch_day(@rule.first), time: @time })
+    and starts.has(LocalTime { date: time.date_of_epoch_day(@rule.last), time: @time })
+}
+
+spec fn Fit.has_ends_in(self, group: Group) -> Bool {
+  @time == group.time and group.days.has(@rule.first) and group.days.has(@rule.last)
+}
+
 // The supplied starts that have one time of day. `last` is the latest of `days`.
 data Group { time: TimeOfDay, days: Set<DayNumber>, last: DayNumber }
 
@@ -26,6 +35,7 @@ pub fn best_recurrence(starts: [LocalTime], is_barred: fn(LocalTime) -> Bool) ->
   require not starts.is_empty()
   proved require starts.all_distinct(start => start)
   claim every start: LocalTime { result.yields(start) == starts.has(start) }
+  claim starts.has(result.first()) and starts.has(result.last())
 
   fit = best_fit(starts, is_barred)
   Recurrence(fit.rule, fit.time, starts)
@@ -33,18 +43,31 @@ pub fn best_recurrence(starts: [LocalTime], is_barred: fn(LocalTime) -> Bool) ->
 
 fn best_fit(starts: [LocalTime], is_barred: fn(LocalTime) -> Bool) -> Fit {
   require not starts.is_empty()
+  claim result.has_ends_among(starts)
+
+  prove every date: Date { time.date_of_epoch_day(time.epoch_day(date)) == date } by {
+    time.epoch_day_round_trip(date)
+  }
 
   first = starts[0].date.day_number()
   once = Rule { pattern: :daily, interval: 1, first, last: first }
   var best = Fit { rule: once, time: starts[0].time, score: Score { hits: 1 } }
 
   for time_of_day, members in starts.group_by(start => start.time) {
+    invariant best.has_ends_among(starts)
+
     if members.size <= best.score.saved() { continue }
     days = members.map(start => start.date.day_number())
     last = days.last() else panic("a group has a member")
     group = Group { time: time_of_day, days: Set.of(days), last }
+    prove every member in members { starts.has(member) and member.time == time_of_day }
+    prove every day in days {
+      starts.has(LocalTime { date: time.date_of_epoch_day(day), time: time_of_day })
+    }
 
     for pattern in candidates.patterns_for(days) {
+      invariant best.has_ends_among(starts)
+
       try_pattern(edit best, group, pattern, days.filter(day => pattern.picks(day)), is_barred)
     }
   }
@@ -61,6 +84,9 @@ fn try_pattern(
   picked: [DayNumber],
   is_barred: fn(LocalTime) -> Bool,
 ) {
+  proved require every day in picked { group.days.has(day) }
+  claim best == old best or best.has_ends_in(group)
+
   if picked.is_empty() or picked.size <= best.score.saved() { return }
   periods = picked.map(day => pattern.period_of(day))
   span = periods[periods.size - 1] - periods[0]
@@ -92,6 +118,9 @@ fn walk(
   first: DayNumber,
   is_barred: fn(LocalTime) -> Bool,
 ) -> DayNumber {
+  proved require group.days.has(first)
+  claim best == old best or best.has_ends_in(group)
+
   var score = Score {}
   for period in pattern.period_of(first)..=pattern.period_of(group.last) by interval {
     (from, to) = pattern.bounds_of(period)

@@ -1,4 +1,5 @@
 // A named time zone, as calendar apps will read it.
+import time
 import tzdata
 import zone { LocalTime, Offset, Zone }
 import ./lines { Lines }
@@ -27,9 +28,31 @@ pub fn TimeZone.is_utc(self) -> Bool { @name == "UTC" }
 // Returns the instant that a local time stands for, or none if the clocks skip it. If they show it
 // twice, it's the first (RFC 5545, section 3.3.5).
 pub fn TimeZone.instant(self, at: LocalTime) -> Moment? {
+  claim if 0 < at.date.year < 9999 {
+    every moment: Moment {
+      if @clocks.shows(moment, at) { result is some(first) and first <= moment }
+    }
+  }
+
+  claim if 0 < at.date.year < 9999 and result is some(first) { @clocks.shows(first, at) }
+
   match @clocks.to_moment(at) {
     :unique(moment) | :ambiguous(moment, _) => moment
     :skipped(..) => none
+  }
+}
+
+// Whether a time of day always comes later on a later date. An UNTIL relies on this. It's only
+// tested that every zone of the tz database does so.
+pub spec fn TimeZone.keeps_days_in_order(self) -> Bool {
+  every a: LocalTime {
+    every b: LocalTime {
+      if a.time == b.time and time.epoch_day(a.date) < time.epoch_day(b.date) {
+        if @instant(a) is some(earlier) and @instant(b) is some(later) {
+          earlier.seconds() < later.seconds()
+        }
+      }
+    }
   }
 }
 

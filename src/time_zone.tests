@@ -1,4 +1,3 @@
-import time
 import ./helpers { at }
 
 fn named(name: Str) -> TimeZone { TimeZone.named(name) else panic("no such zone") }
@@ -37,4 +36,21 @@ test "a zone whose clocks never changed still has an observance" {
   expect definition("Etc/GMT+5", "2027-01-05T12:00:00Z", "2028-01-01T00:00:00Z")
     == "BEGIN:VTIMEZONE TZID:Etc/GMT+5 BEGIN:STANDARD DTSTART:20270105T070000 "
       + "TZOFFSETFROM:-0500 TZOFFSETTO:-0500 TZNAME:-05 END:STANDARD END:VTIMEZONE"
+}
+
+// This is what `keeps_days_in_order` needs. A later time on the clocks could only come first if
+// they went back to show a time that they'd skipped. By 2100, each zone just repeats a yearly rule.
+test "no zone's clocks go back to a time that they skipped" {
+  set_time_limit(120s)
+  for name in tzdata.names() {
+    clocks = named(name).clocks
+    var change = moment("0001-01-01T00:00:00Z"), unbroken_from = change, latest = change
+    while clocks.next_change(change) is some(next) and next < moment("2100-01-01T00:00:00Z") {
+      change = next
+      latest = max(latest, change + Duration.from_seconds(clocks.offset_at(change - 1s).seconds))
+      resumes = change + Duration.from_seconds(clocks.offset_at(change).seconds)
+      expect resumes >= unbroken_from
+      if resumes > latest { unbroken_from = resumes }
+    }
+  }
 }

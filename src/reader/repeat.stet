@@ -1,5 +1,7 @@
 // What a calendar app makes of an RRULE's value, by RFC 5545, section 3.3.10.
 import time
+import zone { LocalTime }
+import ../time_zone { TimeZone }
 import ./value { number, read_instant }
 
 // A rule's parts, with the RFC's defaults. Weekdays count from 1, which is Monday.
@@ -122,4 +124,25 @@ pub spec fn Repeat.matches(self, first: Int, day: Int) -> Bool {
     and (@by_day.size == 0 or is_by_day)
     and (@by_month_day.size == 0 or is_by_month_day)
     and (@by_day.size > 0 or @by_month_day.size > 0 or is_like_start)
+}
+
+// Whether a rule whose DTSTART is `first` gives `start`. Apps disagree on whether a time that the
+// clocks skip counts toward a COUNT. Here it does, and the claims say that it never comes up.
+pub spec fn Repeat.gives(self, first: LocalTime, clocks: TimeZone, start: LocalTime) -> Bool {
+  opaque
+  (first_day, day) = (time.epoch_day(first.date), time.epoch_day(start.date))
+  if start.time != first.time or not @matches(first_day, day) { return false }
+  if @count is some(count) and @count_through(first_day, day) > count { return false }
+  until = @until else return true
+  clocks.instant(start) is some(moment) and moment.seconds() <= until
+}
+
+pub spec fn Repeat.count_through(self, first: Int, last: Int) -> Int {
+  range_list(first, last + 1).count(day => @matches(first, day))
+}
+
+// The RFC doesn't say what a rule means if it has both kinds of end, or doesn't give its DTSTART.
+pub spec fn Repeat.is_defined(self, first: LocalTime) -> Bool {
+  day = time.epoch_day(first.date)
+  (@count is none or @until is none) and @matches(day, day)
 }

@@ -1,8 +1,9 @@
 // Lays out the text of a calendar.
 import ../calendar_file { Person }
 import ./checks { Span }
-import ./entry { Entry, Event }
+import ./entry { Entry, Event, is_in_whole_seconds }
 import ./lines { Lines }
+import ./property
 import ./reader/folding { is_folded }
 import ./rule_end { ended_rule }
 import ./time_zone { TimeZone }
@@ -48,26 +49,27 @@ fn write_event(edit out: Lines, entry: Entry, event: Event) {
   proved require event.is_valid()
 
   out.add("BEGIN:VEVENT")
-  out.add("UID:{values.text(event.uid)}")
-  out.add("DTSTAMP:{values.utc_time(entry.series.updated)}")
-  out.add("SEQUENCE:{entry.series.revision}")
-  out.add(entry.clocks.property("DTSTART", event.start))
-  out.add("DURATION:{values.duration(event.length)}")
+  out.add(property.plain("UID", values.text(event.uid)))
+  out.add(property.plain("DTSTAMP", values.utc_time(entry.series.updated)))
+  out.add(property.plain("SEQUENCE", "{entry.series.revision}"))
+  out.add(property.time("DTSTART", entry.clocks, event.start))
+  out.add(property.plain("DURATION", values.duration(event.length)))
 
   match event.replaces {
-    some(original) => out.add(entry.clocks.property("RECURRENCE-ID", original))
+    some(original) => out.add(property.time("RECURRENCE-ID", entry.clocks, original))
     none => write_recurrence(edit out, entry)
   }
 
   write_text(edit out, "SUMMARY", event.title)
   write_text(edit out, "LOCATION", event.location)
   write_text(edit out, "DESCRIPTION", entry.series.description)
-  if entry.series.organizer is some(organizer) { write_person(edit out, "ORGANIZER", organizer) }
-  for attendee in entry.series.attendees { write_person(edit out, "ATTENDEE", attendee) }
+  if entry.series.organizer is some(organizer) { out.add(property.person("ORGANIZER", organizer)) }
+  for attendee in entry.series.attendees { out.add(property.person("ATTENDEE", attendee)) }
   out.add("END:VEVENT")
 }
 
 fn write_recurrence(edit out: Lines, entry: Entry) {
+  proof is_in_whole_seconds(entry)
   recurrence = entry.recurrence
   rule_starts = recurrence.rule_starts()
 
@@ -77,20 +79,13 @@ fn write_recurrence(edit out: Lines, entry: Entry) {
     return
   }
 
-  out.add("RRULE:{ended_rule(recurrence, rule_starts, entry.clocks)}")
-  for start in recurrence.added { out.add(entry.clocks.property("RDATE", start)) }
-  for start in recurrence.excluded { out.add(entry.clocks.property("EXDATE", start)) }
-}
-
-fn write_person(edit out: Lines, role: Str, person: Person) {
-  proved require values.is_name(role.bytes) and valid.is_text(person.name.bytes)
-
-  name = if person.name.is_empty() { "" } else { ";CN={values.parameter(person.name)}" }
-  out.add("{role}{name}:{values.address(person.email)}")
+  out.add(property.plain("RRULE", ended_rule(recurrence, rule_starts, entry.clocks)))
+  for start in recurrence.added { out.add(property.time("RDATE", entry.clocks, start)) }
+  for start in recurrence.excluded { out.add(property.time("EXDATE", entry.clocks, start)) }
 }
 
 fn write_text(edit out: Lines, name: Str, value: Str) {
   proved require values.is_name(name.bytes) and valid.is_text(value.bytes)
 
-  if not value.is_empty() { out.add("{name}:{values.text(value)}") }
+  if not value.is_empty() { out.add(property.plain(name, values.text(value))) }
 }

@@ -33,7 +33,12 @@ pub data Event {
 }
 
 pub spec fn Event.is_valid(self) -> Bool {
-  valid.is_text(@uid.bytes) and valid.is_text(@title.bytes) and valid.is_text(@location.bytes)
+  valid.is_text(@uid.bytes)
+    and valid.is_text(@title.bytes)
+    and valid.is_text(@location.bytes)
+    and @length >= 0s
+    and @start.time.ms == 0
+    and (@replaces else @start).time.ms == 0
 }
 
 // Returns the series' own event, and then one for each move.
@@ -53,6 +58,7 @@ pub fn Entry.events(self) -> List<Event> {
     }
   }
 
+  proof is_in_whole_seconds(self)
   whole = Event {
     uid: @uid,
     replaces: none,
@@ -72,6 +78,14 @@ pub fn Entry.events(self) -> List<Event> {
   })
 
   [whole] + moved
+}
+
+pub proof fn is_in_whole_seconds(entry: Entry) {
+  claim entry.recurrence.time.ms == 0 and entry.series.length >= 0s
+  claim every start in entry.series.starts { start.time.ms == 0 }
+  claim every move in entry.series.moves {
+    move.to.time.ms == 0 and (move.length else entry.series.length) >= 0s
+  }
 }
 
 // Returns an entry for each series, in the same order.

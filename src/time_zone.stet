@@ -3,7 +3,6 @@ import time
 import tzdata
 import zone { LocalTime, Offset, Zone }
 import ./lines { Lines }
-import ./reader/value { is_printable }
 import ./values
 
 pub type TimeZone { pub readonly name: Text, clocks: Zone }
@@ -61,14 +60,6 @@ pub spec fn TimeZone.keeps_days_in_order(self) -> Bool {
 pub fn TimeZone.may_shift_onto(self, at: LocalTime, instants: Set<Moment>) -> Bool {
   @clocks.to_moment(at) is :skipped(earlier, later)
     and (instants.has(earlier) or instants.has(later))
-}
-
-// Returns the line for a property whose value is a time in this zone.
-pub fn TimeZone.property(self, name: Str, at: LocalTime) -> Text {
-  claim if values.is_name(name.bytes) { is_printable(result.bytes) and result.starts_with(name) }
-
-  value = values.local_time(at)
-  if @is_utc() { "{name}:{value}Z" } else { "{name};TZID={@name}:{value}" }
 }
 
 // Appends a VTIMEZONE that gives the offset at every instant from `from` through `to`.

@@ -17,10 +17,7 @@ test "a skipped time has no instant, and a repeated one means the first" {
   expect berlin.instant(at("2027-10-31T02:30")) == moment("2027-10-31T00:30:00Z")
 }
 
-test "a time names its zone, unless that's UTC" {
-  start = at("2027-01-05T18:00:30")
-  expect named("Asia/Tokyo").property("RDATE", start) == "RDATE;TZID=Asia/Tokyo:20270105T180030"
-  expect named("UTC").property("RDATE", start) == "RDATE:20270105T180030Z"
+test "a zone needs a name from the tz database" {
   expect TimeZone.named(each("Mars/Olympus", "", "Asia/Tokyo\r\nX:1")) is none
 }
 

@@ -8,6 +8,8 @@ pub module
 import zone { LocalTime }
 import ./src/document
 import ./src/entry
+import ./src/faithful
+import ./src/reader/events { events_in }
 import ./src/reader/folding { is_folded }
 import ./src/valid
 
@@ -78,8 +80,14 @@ pub type Problem =
 pub fn write(domain: Str, all_series: [Series]) -> Text fails BadDomain | BadSeries {
   claim succeeds == valid.is_input(domain, all_series)
   claim if succeeds { is_folded(result.bytes) }
+  claim if succeeds {
+    faithful.are_events_of(events_in(result.bytes), domain, all_series)
+  }
 
-  document.text(entry.all(domain, all_series))
+  entries = entry.all(domain, all_series)
+  text = document.text(entries)
+  proof document.are_the_series(events_in(text.bytes), entries, domain, all_series)
+  text
 }
 
 BadDomain is Shown {

@@ -1,9 +1,13 @@
 // Lays out the text of a calendar.
-import ../calendar_file { Person }
+import zone { LocalTime }
+import ../calendar_file { Person, Series }
 import ./checks { Span }
 import ./entry { Entry, Event, is_in_whole_seconds }
+import ./faithful
 import ./lines { Lines }
-import ./property
+import ./property { person_value, time_value }
+import ./reader/events { Component, events_in }
+import ./reader/field { Value }
 import ./reader/folding { is_folded }
 import ./rule_end { ended_rule }
 import ./time_zone { TimeZone }
@@ -11,23 +15,59 @@ import ./valid
 import ./values
 
 pub fn text(entries: [Entry]) -> Text {
-  claim is_folded(result.bytes)
+  claim is_folded(result.bytes) and are_entries(events_in(result.bytes), entries)
 
   var out = Lines()
-  out.add("BEGIN:VCALENDAR")
-  out.add("VERSION:2.0")
-  out.add("PRODID:-//Calendar File Builder//calendar_file//EN")
+  out.add(property.marker("BEGIN", "VCALENDAR"))
+  out.add(property.plain("VERSION", "2.0"))
+  out.add(property.plain("PRODID", "-//Calendar File Builder//calendar_file//EN"))
   write_zones(edit out, entries)
-  for entry in entries {
-    for event in entry.events() { write_event(edit out, entry, event) }
+  for at, entry in entries {
+    invariant are_entries(out.reading().events, entries[..at])
+
+    write_entry(edit out, entry)
   }
 
-  out.add("END:VCALENDAR")
+  out.add(property.marker("END", "VCALENDAR"))
   out.text
+}
+
+pub spec fn are_entries(found: [Component], entries: [Entry]) -> Bool {
+  entry = entries.last() else return found.size == 0
+  at = found.size - 1 - entry.series.moves.size
+  at >= 0
+    and are_entries(found[..at], entries[..entries.size - 1])
+    and faithful.is_series(found[at..], entry.uid.bytes, entry.series)
+}
+
+pub proof fn are_the_series(
+  found: [Component],
+  entries: [Entry],
+  domain: Str,
+  all_series: [Series],
+) {
+  require entries.size == all_series.size
+  require every at, entry in entries {
+    entry.series == all_series[at] and entry.uid == all_series[at].id + "@" + domain
+  }
+
+  claim are_entries(found, entries) == faithful.are_events_of(found, domain, all_series)
+
+  if entries.last() is some(entry) and found.size > entry.series.moves.size {
+    last = entries.size - 1
+    are_the_series(
+      found[..found.size - 1 - entry.series.moves.size],
+      entries[..last],
+      domain,
+      all_series[..last],
+    )
+  }
 }
 
 // Defines each zone once, for as long as any series uses it.
 fn write_zones(edit out: Lines, entries: [Entry]) {
+  claim out.reading().events == (old out).reading().events
+
   var zones = Map<Text, (TimeZone, Span)>()
   for entry in entries {
     if entry.clocks.is_utc() { continue }
@@ -44,32 +84,92 @@ fn write_zones(edit out: Lines, entries: [Entry]) {
   }
 }
 
+fn write_entry(edit out: Lines, entry: Entry) {
+  spec before = (old out).reading().events
+
+  claim before.is_prefix_of(out.reading().events)
+    and faithful.is_series(out.reading().events[before.size..], entry.uid.bytes, entry.series)
+
+  all_events = entry.events()
+  for at, event in all_events {
+    invariant out.reading().events.size == before.size + at
+      and before.is_prefix_of(out.reading().events)
+    invariant every done in 0..at {
+      says(out.reading().events[before.size + done], entry, all_events[done])
+    }
+
+    write_event(edit out, entry, event)
+  }
+}
+
+spec fn says(found: Component, entry: Entry, event: Event) -> Bool {
+  faithful.belongs_to(found, event.uid.bytes, entry.series)
+    and faithful.has_details(found, event.length, event.title, event.location)
+    and found.dtstart == [time_value(entry.clocks.name, event.start)]
+    and match event.replaces {
+      some(original) => found.recurrence_id == [time_value(entry.clocks.name, original)]
+        and faithful.happens_once(found)
+      none => found.recurrence_id == []
+    }
+}
+
 // A moved session inherits nothing from its series, so every event is written in full.
 fn write_event(edit out: Lines, entry: Entry, event: Event) {
   proved require event.is_valid()
+  claim out.reading().events.last() is some(found)
+    and out.reading().events == (old out).reading().events + [found]
+    and says(found, entry, event)
 
-  out.add("BEGIN:VEVENT")
-  out.add(property.plain("UID", values.text(event.uid)))
-  out.add(property.plain("DTSTAMP", values.utc_time(entry.series.updated)))
-  out.add(property.plain("SEQUENCE", "{entry.series.revision}"))
-  out.add(property.time("DTSTART", entry.clocks, event.start))
-  out.add(property.plain("DURATION", values.duration(event.length)))
+  out.add(property.marker("BEGIN", "VEVENT"))
+  write_identity(edit out, event.uid, entry.series)
+  write_times(edit out, "DTSTART", entry.clocks, [event.start])
+  write_length(edit out, event.length)
 
   match event.replaces {
-    some(original) => out.add(property.time("RECURRENCE-ID", entry.clocks, original))
-    none => write_recurrence(edit out, entry)
+    some(original) => write_times(edit out, "RECURRENCE-ID", entry.clocks, [original])
+    none => {
+      proof is_in_whole_seconds(entry)
+      write_rule(edit out, entry)
+      write_times(edit out, "RDATE", entry.clocks, entry.recurrence.added)
+      write_times(edit out, "EXDATE", entry.clocks, entry.recurrence.excluded)
+    }
   }
 
   write_text(edit out, "SUMMARY", event.title)
   write_text(edit out, "LOCATION", event.location)
   write_text(edit out, "DESCRIPTION", entry.series.description)
-  if entry.series.organizer is some(organizer) { out.add(property.person("ORGANIZER", organizer)) }
-  for attendee in entry.series.attendees { out.add(property.person("ATTENDEE", attendee)) }
-  out.add("END:VEVENT")
+  if entry.series.organizer is some(organizer) { write_people(edit out, "ORGANIZER", [organizer]) }
+  write_people(edit out, "ATTENDEE", entry.series.attendees)
+  out.add(property.marker("END", "VEVENT"))
 }
 
-fn write_recurrence(edit out: Lines, entry: Entry) {
-  proof is_in_whole_seconds(entry)
+fn write_identity(edit out: Lines, uid: Str, series: Series) {
+  proved require valid.is_text(uid.bytes)
+    and not uid.bytes.has('\r')
+    and valid.is_in_range(series.updated)
+  claim out.reading()
+    == (old out).reading()
+      .plus("UID", [:text(uid.bytes)])
+      .plus("DTSTAMP", [:instant(series.updated.seconds())])
+      .plus("SEQUENCE", [:number(series.revision)])
+
+  out.add(property.plain("UID", values.text(uid)))
+  out.add(property.plain("DTSTAMP", values.utc_time(series.updated)))
+  proof number_reads_back(series.revision, 0)
+  out.add(property.plain("SEQUENCE", "{series.revision}"))
+}
+
+fn write_length(edit out: Lines, length: Duration) {
+  proved require length >= 0s
+  claim out.reading() == (old out).reading().plus("DURATION", [:seconds(length.seconds())])
+
+  out.add(property.plain("DURATION", values.duration(length)))
+}
+
+fn write_rule(edit out: Lines, entry: Entry) {
+  proved require out.reading().current.rrule == []
+  claim out.reading() == (old out).reading().plus("RRULE", out.reading().current.rrule)
+
   recurrence = entry.recurrence
   rule_starts = recurrence.rule_starts()
 
@@ -80,12 +180,39 @@ fn write_recurrence(edit out: Lines, entry: Entry) {
   }
 
   out.add(property.plain("RRULE", ended_rule(recurrence, rule_starts, entry.clocks)))
-  for start in recurrence.added { out.add(property.time("RDATE", entry.clocks, start)) }
-  for start in recurrence.excluded { out.add(property.time("EXDATE", entry.clocks, start)) }
+}
+
+fn write_times(edit out: Lines, name: Str, clocks: TimeZone, starts: [LocalTime]) {
+  proved require field.holds_time(name.bytes) and every start in starts { start.time.ms == 0 }
+  claim out.reading() == (old out).reading().plus(name, times(clocks, starts))
+
+  for at, start in starts {
+    invariant out.reading() == (old out).reading().plus(name, times(clocks, starts[..at]))
+
+    out.add(property.time(name, clocks, start))
+  }
+}
+
+spec fn times(clocks: TimeZone, starts: [LocalTime]) -> List<Value> {
+  starts.map(start => time_value(clocks.name, start))
+}
+
+fn write_people(edit out: Lines, role: Str, people: [Person]) {
+  proved require field.holds_person(role.bytes)
+  proved require every person in people { valid.is_text(person.name.bytes) }
+  claim out.reading() == (old out).reading().plus(role, people.map(person_value))
+
+  for at, person in people {
+    invariant out.reading() == (old out).reading().plus(role, people[..at].map(person_value))
+
+    out.add(property.person(role, person))
+  }
 }
 
 fn write_text(edit out: Lines, name: Str, value: Str) {
-  proved require values.is_name(name.bytes) and valid.is_text(value.bytes)
+  proved require name == "SUMMARY" or name == "LOCATION" or name == "DESCRIPTION"
+  proved require valid.is_text(value.bytes)
+  claim out.reading() == (old out).reading().plus(name, faithful.unless_empty(value))
 
   if not value.is_empty() { out.add(property.plain(name, values.text(value))) }
 }

@@ -17,8 +17,9 @@ pub type Entry {
 }
   claim every start: LocalTime { @recurrence.yields(start) == @series.starts.has(start) }
   claim @series.starts.has(@recurrence.first()) and @series.starts.has(@recurrence.last())
-  claim valid.is_text(@uid.bytes)
+  claim valid.is_text(@uid.bytes) and not @uid.bytes.has('\r')
   claim identical(TimeZone.named(@series.time_zone), some(@clocks))
+    and @clocks.name == @series.time_zone
   claim valid.has_valid_fields(@series, @clocks) and valid.moves_are_sound(@series)
   claim @span.covers_series(@series, @clocks)
 
@@ -34,6 +35,7 @@ pub data Event {
 
 pub spec fn Event.is_valid(self) -> Bool {
   valid.is_text(@uid.bytes)
+    and not @uid.bytes.has('\r')
     and valid.is_text(@title.bytes)
     and valid.is_text(@location.bytes)
     and @length >= 0s
@@ -46,8 +48,14 @@ pub fn Entry.events(self) -> List<Event> {
   claim result.size == 1 + @series.moves.size and every event in result { event.uid == @uid }
   claim every event in result { event.is_valid() }
   claim result[0].replaces is none and @recurrence.rule_gives(result[0].start)
+  claim result[0].start == @recurrence.first() and result[0].length == @series.length
+  claim result[0].title == @series.title and result[0].location == @series.location
   claim every at, move in @series.moves {
-    result[at + 1].replaces == move.from and result[at + 1].start == move.to
+    result[at + 1].replaces == move.from
+      and result[at + 1].start == move.to
+      and result[at + 1].length == (move.length else @series.length)
+      and result[at + 1].title == (move.title else @series.title)
+      and result[at + 1].location == (move.location else @series.location)
   }
 
   // An app would show a move as an extra session if it found nothing for it to replace.
@@ -128,7 +136,10 @@ pub fn all(domain: Str, all_series: [Series]) -> List<Entry> {
 }
 
 fn entry_for(uid: Str, series: Series) -> Entry {
-  proved require if valid.lacks_controls(series.id) { valid.is_text(uid.bytes) }
+  proved require if valid.lacks_controls(series.id) {
+    valid.is_text(uid.bytes) and not uid.bytes.has('\r')
+  }
+
   claim succeeds == valid.is_series(series)
   claim if succeeds { result.uid == uid and result.series == series }
 

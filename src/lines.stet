@@ -1,4 +1,6 @@
 // The content lines of RFC 5545, section 3.1.
+import ./reader/events { Reading, read_lines }
+import ./reader/field { read_field }
 import ./reader/folding { content_lines, is_continuation, is_folded, stored_lines }
 import ./reader/value { is_printable }
 
@@ -9,8 +11,14 @@ const max_line_size = 75
 pub type Lines { pub readonly text: Text }
   claim is_folded(@text.bytes)
 
+// What an app has found by the end of this text.
+pub spec fn Lines.reading(self) -> Reading {
+  opaque
+  read_lines(content_lines(@text.bytes))
+}
+
 pub fn Lines.new() -> Lines {
-  claim content_lines(result.text.bytes) == []
+  claim content_lines(result.text.bytes) == [] and result.reading() == Reading {}
 
   Lines { text: "" }
 }
@@ -19,6 +27,7 @@ pub fn Lines.new() -> Lines {
 pub fn Lines.add(edit self, line: Str) {
   proved require is_printable(line.bytes) and not is_continuation(line.bytes)
   claim content_lines(@text.bytes) == content_lines((old @text).bytes) + [line.bytes]
+  claim @reading() == (old self).reading().after(read_field(line.bytes))
 
   all_pieces = pieces(line)
   store(edit @text, "", all_pieces[0])

@@ -23,6 +23,15 @@ pub fn plain(name: Str, wire: Str) -> Text {
   line(name, "", wire)
 }
 
+// For the line that begins or ends a component.
+pub fn marker(name: Str, kind: Str) -> Text {
+  proved require (name == "BEGIN" or name == "END") and values.is_name(kind.bytes)
+  claim reads_as(result, name, :text(kind.bytes))
+
+  proof needs_no_escapes(kind.bytes)
+  line(name, "", kind)
+}
+
 pub fn time(name: Str, clocks: TimeZone, at: LocalTime) -> Text {
   proved require field.holds_time(name.bytes) and at.time.ms == 0
   claim reads_as(result, name, time_value(clocks.name, at))
@@ -65,6 +74,11 @@ fn line(name: Str, parameters: Str, wire: Str) -> Text {
 
   proof splits_again(name.bytes, parameters.bytes, wire.bytes)
   "{name}{parameters}:{wire}"
+}
+
+proof fn needs_no_escapes(name: [u8]) {
+  require every byte in name { byte is 'A'..='Z' | '-' }
+  claim reader.read_text(name) == name
 }
 
 spec fn is_bare(run: [u8]) -> Bool { not run.has('"') and not run.has(':') }

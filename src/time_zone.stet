@@ -3,6 +3,7 @@ import time
 import tzdata
 import zone { LocalTime, Offset, Zone }
 import ./lines { Lines }
+import ./property
 import ./values
 
 pub type TimeZone { pub readonly name: Text, clocks: Zone }
@@ -64,8 +65,10 @@ pub fn TimeZone.may_shift_onto(self, at: LocalTime, instants: Set<Moment>) -> Bo
 
 // Appends a VTIMEZONE that gives the offset at every instant from `from` through `to`.
 pub fn TimeZone.write(self, edit out: Lines, from: Moment, to: Moment) {
-  out.add("BEGIN:VTIMEZONE")
-  out.add("TZID:{@name}")
+  claim out.reading().events == (old out).reading().events
+
+  out.add(property.marker("BEGIN", "VTIMEZONE"))
+  out.add(property.plain("TZID", @name))
 
   // If the clocks had never changed before `from`, the first observance begins there.
   var onset = @clocks.previous_change(from) else from
@@ -76,18 +79,19 @@ pub fn TimeZone.write(self, edit out: Lines, from: Moment, to: Moment) {
     onset = next
   }
 
-  out.add("END:VTIMEZONE")
+  out.add(property.marker("END", "VTIMEZONE"))
 }
 
 fn write_observance(edit out: Lines, onset: Moment, before: Offset, after: Offset) {
+  claim out.reading().events == (old out).reading().events
+
   if not values.is_writable(after.name) { panic("the tz database's abbreviations are plain text") }
+  shown = values.in_utc(onset + Duration.from_seconds(before.seconds))
   kind = if after.dst { "DAYLIGHT" } else { "STANDARD" }
-  out.add("BEGIN:{kind}")
-  out.add(
-    "DTSTART:{values.local_time(values.in_utc(onset + Duration.from_seconds(before.seconds)))}"
-  )
-  out.add("TZOFFSETFROM:{values.offset(before.seconds)}")
-  out.add("TZOFFSETTO:{values.offset(after.seconds)}")
-  out.add("TZNAME:{values.text(after.name)}")
-  out.add("END:{kind}")
+  out.add(property.marker("BEGIN", kind))
+  out.add(property.plain("DTSTART", values.local_time(shown)))
+  out.add(property.plain("TZOFFSETFROM", values.offset(before.seconds)))
+  out.add(property.plain("TZOFFSETTO", values.offset(after.seconds)))
+  out.add(property.plain("TZNAME", values.text(after.name)))
+  out.add(property.marker("END", kind))
 }

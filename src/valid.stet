@@ -81,7 +81,9 @@ spec fn is_word(text: Str) -> Bool {
 }
 
 pub spec fn lacks_controls(text: Str) -> Bool {
-  claim if result { is_text(text.bytes) } by { ascii_bytes_are_chars(text.bytes) }
+  claim if result { is_text(text.bytes) and not text.bytes.has('\r') } by {
+    ascii_bytes_are_chars(text.bytes)
+  }
 
   every code in utf8_chars(text) { code >= 0x20 and not 0x7f <= code <= 0x9f }
 }

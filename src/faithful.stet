@@ -1,0 +1,70 @@
+// What the events that an app finds in a file have to say. Only claims use this.
+import ../calendar_file { Move, Series }
+import ./property { person_value, time_value }
+import ./reader/events { Component }
+import ./reader/field { Value }
+import ./values
+
+// Each series has its own event and then one for each move, and there are no other events.
+pub spec fn are_events_of(found: [Component], domain: Str, all_series: [Series]) -> Bool {
+  series = all_series.last() else return found.size == 0
+  at = found.size - 1 - series.moves.size
+  at >= 0
+    and are_events_of(found[..at], domain, all_series[..all_series.size - 1])
+    and is_series(found[at..], series.id.bytes + "@" + domain.bytes, series)
+}
+
+pub spec fn is_series(found: [Component], uid: [u8], series: Series) -> Bool {
+  opaque
+  found.size == 1 + series.moves.size
+    and (every event in found { belongs_to(event, uid, series) })
+    and is_whole(found[0], series)
+    and every at, move in series.moves { is_move(found[1 + at], move, series) }
+}
+
+// What a series and its moved sessions all have in common.
+pub spec fn belongs_to(event: Component, uid: [u8], series: Series) -> Bool {
+  opaque
+  organizers = if series.organizer is some(organizer) { [person_value(organizer)] } else { [] }
+
+  event.uid == [:text(uid)]
+    and event.sequence == [:number(series.revision)]
+    and event.dtstamp == [:instant(series.updated.seconds())]
+    and event.description == unless_empty(series.description)
+    and event.organizer == organizers
+    and event.attendee == series.attendees.map(person_value)
+    and event.others == []
+}
+
+pub spec fn is_whole(event: Component, series: Series) -> Bool {
+  opaque
+  event.recurrence_id == [] and has_details(event, series.length, series.title, series.location)
+}
+
+pub spec fn is_move(event: Component, move: Move, series: Series) -> Bool {
+  opaque
+  event.recurrence_id == [time_value(series.time_zone, move.from)]
+    and event.dtstart == [time_value(series.time_zone, move.to)]
+    and happens_once(event)
+    and has_details(
+      event,
+      move.length else series.length,
+      move.title else series.title,
+      move.location else series.location,
+    )
+}
+
+pub spec fn happens_once(event: Component) -> Bool {
+  event.rrule == [] and event.rdate == [] and event.exdate == []
+}
+
+pub spec fn has_details(event: Component, length: Duration, title: Str, location: Str) -> Bool {
+  opaque
+  event.duration == [:seconds(length.seconds())]
+    and event.summary == unless_empty(title)
+    and event.location == unless_empty(location)
+}
+
+pub spec fn unless_empty(text: Str) -> List<Value> {
+  if text.size == 0 { [] } else { [:text(values.as_delivered(text.bytes))] }
+}

@@ -9,10 +9,13 @@ import ./property { person_value, time_value }
 import ./reader/events { Component, events_in }
 import ./reader/field { Value }
 import ./reader/folding { is_folded }
-import ./rule_end { ended_rule }
+import ./reader/sessions
+import ./rule_end { ended_rule, means }
 import ./time_zone { TimeZone }
 import ./valid
 import ./values
+
+part proofs/document
 
 pub fn text(entries: [Entry]) -> Text {
   claim is_folded(result.bytes) and are_entries(events_in(result.bytes), entries)
@@ -38,30 +41,6 @@ pub spec fn are_entries(found: [Component], entries: [Entry]) -> Bool {
   at >= 0
     and are_entries(found[..at], entries[..entries.size - 1])
     and faithful.is_series(found[at..], entry.uid.bytes, entry.series)
-}
-
-pub proof fn are_the_series(
-  found: [Component],
-  entries: [Entry],
-  domain: Str,
-  all_series: [Series],
-) {
-  require entries.size == all_series.size
-  require every at, entry in entries {
-    entry.series == all_series[at] and entry.uid == all_series[at].id + "@" + domain
-  }
-
-  claim are_entries(found, entries) == faithful.are_events_of(found, domain, all_series)
-
-  if entries.last() is some(entry) and found.size > entry.series.moves.size {
-    last = entries.size - 1
-    are_the_series(
-      found[..found.size - 1 - entry.series.moves.size],
-      entries[..last],
-      domain,
-      all_series[..last],
-    )
-  }
 }
 
 // Defines each zone once, for as long as any series uses it.
@@ -110,12 +89,14 @@ spec fn says(found: Component, entry: Entry, event: Event) -> Bool {
       some(original) => found.recurrence_id == [time_value(entry.clocks.name, original)]
         and faithful.happens_once(found)
       none => found.recurrence_id == []
+        and faithful.has_sessions(found, entry.clocks, entry.series.starts)
     }
 }
 
 // A moved session inherits nothing from its series, so every event is written in full.
 fn write_event(edit out: Lines, entry: Entry, event: Event) {
   proved require event.is_valid()
+  proved require event.replaces is not none or event.start == entry.recurrence.first()
   claim out.reading().events.last() is some(found)
     and out.reading().events == (old out).reading().events + [found]
     and says(found, entry, event)
@@ -140,6 +121,7 @@ fn write_event(edit out: Lines, entry: Entry, event: Event) {
   write_text(edit out, "DESCRIPTION", entry.series.description)
   if entry.series.organizer is some(organizer) { write_people(edit out, "ORGANIZER", [organizer]) }
   write_people(edit out, "ATTENDEE", entry.series.attendees)
+  proof if event.replaces is none { shows_the_starts(out.reading().current, entry) }
   out.add(property.marker("END", "VEVENT"))
 }
 
@@ -169,6 +151,7 @@ fn write_length(edit out: Lines, length: Duration) {
 fn write_rule(edit out: Lines, entry: Entry) {
   proved require out.reading().current.rrule == []
   claim out.reading() == (old out).reading().plus("RRULE", out.reading().current.rrule)
+  claim states_rule(out.reading().current.rrule, entry)
 
   recurrence = entry.recurrence
   rule_starts = recurrence.rule_starts()
@@ -176,6 +159,10 @@ fn write_rule(edit out: Lines, entry: Entry) {
   // Some apps only look for added dates and moves on an event that has a rule, so those get one
   // even if it gives a single day.
   if rule_starts.size == 1 and recurrence.added.is_empty() and entry.series.moves.is_empty() {
+    prove every start: LocalTime {
+      recurrence.rule_gives(start) == (start == recurrence.first())
+    }
+
     return
   }
 

@@ -1,8 +1,11 @@
 // What the events that an app finds in a file have to say. Only claims use this.
+import zone { LocalTime }
 import ../calendar_file { Move, Series }
 import ./property { person_value, time_value }
 import ./reader/events { Component }
 import ./reader/field { Value }
+import ./reader/sessions
+import ./time_zone { TimeZone }
 import ./values
 
 // Each series has its own event and then one for each move, and there are no other events.
@@ -38,7 +41,37 @@ pub spec fn belongs_to(event: Component, uid: [u8], series: Series) -> Bool {
 
 pub spec fn is_whole(event: Component, series: Series) -> Bool {
   opaque
-  event.recurrence_id == [] and has_details(event, series.length, series.title, series.location)
+  event.recurrence_id == []
+    and has_details(event, series.length, series.title, series.location)
+    and TimeZone.named(series.time_zone) is some(clocks)
+    and has_sessions(event, clocks, series.starts)
+}
+
+// The event shows exactly these starts. What an UNTIL means is only proved for a zone that keeps
+// its days in order, and it's tested that every zone does.
+pub spec fn has_sessions(event: Component, clocks: TimeZone, starts: [LocalTime]) -> Bool {
+  opaque
+  if not sessions.is_defined_in(event, clocks) { return false }
+  if sessions.has_until(event) and not clocks.keeps_days_in_order() { return true }
+
+  (every start: LocalTime { sessions.shows(event, clocks, start) == starts.has(start) })
+    and needs_every_exception(event, clocks)
+}
+
+// Without any one RDATE or EXDATE, an app would show something else. A time that the clocks skip
+// is excluded for the sake of apps that would shift it.
+pub spec fn needs_every_exception(event: Component, clocks: TimeZone) -> Bool {
+  event.rdate.all_distinct(value => value)
+    and event.exdate.all_distinct(value => value)
+    and every start: LocalTime {
+      is_given = sessions.rule_gives(event, clocks, start)
+      is_added = sessions.lists(event.rdate, clocks, start)
+      if sessions.lists(event.exdate, clocks, start) {
+        not is_added and (is_given or clocks.instant(start) is none)
+      } else {
+        not (is_added and is_given)
+      }
+    }
 }
 
 pub spec fn is_move(event: Component, move: Move, series: Series) -> Bool {

@@ -1,5 +1,6 @@
+import time { Date }
 import tzdata
-import ./src/helpers { at }
+import ./src/helpers { at, day }
 
 fn pottery(starts: Str = "2027-01-05T18:00 2027-01-12T18:00") -> Series {
   Series {
@@ -157,6 +158,22 @@ test "times have to be in the years 1 to 9999" {
 
   expect problem_with(Series { ..pottery(), updated: Moment.from_seconds(-63_000_000_000) })
     == :out_of_range
+}
+
+// The claims say nothing of a call that panics, so this takes the search to both ends of its range.
+test "any sessions near the first or last day are accepted" (
+  offsets: List<u8>,
+  is_at_end: Bool,
+  is_east: Bool,
+) {
+  edge = day(if is_at_end { "9999-12-31" } else { "0001-01-01" })
+  starts = ([u8(0)] + offsets).map(offset => {
+    number = if is_at_end { edge - offset } else { edge + offset }
+    at("{Date.from_day_number(number)}T12:00")
+  })
+
+  time_zone: Text = if is_east { "Europe/Berlin" } else { "America/New_York" }
+  expect problem_with(Series { ..pottery(), starts, time_zone }) is none
 }
 
 test "every zone can be written, from before it had clocks of its own" {

@@ -42,8 +42,8 @@ def existing(local, zone):
     return instant(local, zone).astimezone(zone).replace(tzinfo=None, fold=0)
 
 
-def planned_starts(rng):
-    first = datetime(2011, 1, 1, *rng.choice(TIMES)) + timedelta(days=rng.randrange(730))
+def planned_starts(rng, year):
+    first = datetime(year, 1, 1, *rng.choice(TIMES)) + timedelta(days=rng.randrange(730))
     weekday = rng.choice(ical.WEEKDAYS)
     weekdays = ",".join(rng.sample(ical.WEEKDAYS, rng.randint(1, 6)))
     usual = rng.choice([1, 1, 2, 3, 12])
@@ -80,11 +80,11 @@ def make_length(rng):
     return rng.choice([0, 59, 3600, 3605, 5400, rng.randrange(86_400), rng.randrange(300 * 86_400)])
 
 
-def make_series(rng, number):
+def make_series(rng, number, year=2011):
     """Returns a series, and how many exceptions the rule that it was made from would need."""
     name = rng.choice(ZONES)
     zone = ZoneInfo(name)
-    planned = planned_starts(rng)
+    planned = planned_starts(rng, year)
 
     def nearby():
         day = rng.choice(planned) + timedelta(days=rng.randint(-20, 20))
@@ -133,6 +133,9 @@ def make_calendars(rng):
     """Most have few series, so that a zone's definition has little to spare."""
     sizes = [1] * 600 + [2] * 200 + [5] * 100 + [500]
     all_cases = [[make_series(rng, number) for number in range(size)] for size in sizes]
+
+    # Around 1892, offsets had odd seconds and Samoa had one day twice.
+    all_cases += [[make_series(rng, 0, year)] for year in [2, 1892, 9800] for _ in range(60)]
     return [(rng.choice(DOMAINS), cases) for cases in all_cases + [make_large_series(rng)]]
 
 

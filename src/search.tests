@@ -149,6 +149,18 @@ test "the rule is still the best one when some times are barred" {
   expect exceptions(starts, barred) == model.fewest_exceptions(starts, barred)
 }
 
+test "the rule is still the best one when several times of day compete" {
+  set_time_limit(120s)
+  var rng = random.new(u64(each(0..150))), starts = List<LocalTime>()
+  for number in day("2027-01-01")..day("2027-01-15") {
+    for hour in ["09", "18", "19"] {
+      if rng.below(3) == 0 { starts.push(at("{Date.from_day_number(number)}T{hour}:00")) }
+    }
+  }
+
+  expect exceptions(starts, []) == model.fewest_exceptions(starts, [])
+}
+
 test "the rule is still the best one for sessions that are months apart" {
   set_time_limit(120s)
   var rng = random.new(u64(each(0..12)))

@@ -45,13 +45,7 @@ pub fn series_span(series: Series, clocks: TimeZone) -> Span {
     span = span.joined(session_span(start, series.length, clocks))
   }
 
-  for at, move in series.moves {
-    invariant every start in series.starts { span.covers(start, series.length, clocks) }
-    invariant every done in series.moves[..at] {
-      valid.is_move(done, series.length, clocks)
-        and span.covers(done.to, done.length else series.length, clocks)
-    }
-
+  for move in series.moves {
     span = span.joined(session_span(move.to, move.length else series.length, clocks))
     if move.title is some(title) { check_text(title) }
     if move.location is some(location) { check_text(location) }

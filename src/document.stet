@@ -159,10 +159,6 @@ fn write_rule(edit out: Lines, entry: Entry) {
   // Some apps only look for added dates and moves on an event that has a rule, so those get one
   // even if it gives a single day.
   if rule_starts.size == 1 and recurrence.added.is_empty() and entry.series.moves.is_empty() {
-    prove every start: LocalTime {
-      recurrence.rule_gives(start) == (start == recurrence.first())
-    }
-
     return
   }
 

@@ -32,7 +32,6 @@ pub fn Lines.add(edit self, line: Str) {
   all_pieces = pieces(line)
   store(edit @text, "", all_pieces[0])
   for at in 1..all_pieces.size {
-    invariant is_folded(@text.bytes)
     invariant content_lines(@text.bytes)
       == content_lines((old @text).bytes) + [all_pieces[..at].flat_map(piece => piece.bytes)]
 
@@ -57,11 +56,7 @@ proof fn stores_one_more(file: [u8], line: [u8]) {
   require file.parts('\n').last() == some([]), not line.has('\n')
   claim (file + line + "\n").parts('\n') == stored_lines(file) + [line, []]
 
-  parts_join(file + line, '\n', [])
-  if file.size > 0 {
-    parts_join(file[..file.size - 1], '\n', line)
-    parts_join(file[..file.size - 1], '\n', [])
-  }
+  if file.size > 0 { parts_join(file[..file.size - 1], '\n', []) }
 }
 
 // Cuts a line where it has to be folded. Each piece after the first leaves room for the space that

@@ -107,6 +107,5 @@ proof fn skips_quotes(before: [u8], quoted: [u8], rest: [u8]) {
   claim head_size(before + quoted + rest, false)
     == before.size + quoted.size + head_size(rest, false)
 
-  skips(before, quoted + rest, false)
   skips(quoted[1..quoted.size - 1], "\"" + rest, true)
 }

@@ -68,9 +68,5 @@ fn starts_of(rule: Rule, time_of_day: TimeOfDay) -> List<LocalTime> {
     result.has(start) == (start.time == time_of_day and rule.gives(time.epoch_day(start.date)))
   }
 
-  prove every date: Date { time.date_of_epoch_day(time.epoch_day(date)) == date } by {
-    time.epoch_day_round_trip(date)
-  }
-
   rule.days().map(day => LocalTime { date: Date.from_day_number(day), time: time_of_day })
 }

@@ -56,7 +56,6 @@ pub spec fn Rule.gives(self, day: Int) -> Bool {
 pub fn Rule.has(self, day: DayNumber) -> Bool {
   claim result == @gives(day)
 
-  proof time.date_round_trip_from_day(day)
   @first <= day <= @last
     and (@pattern.period_of(day) - @pattern.period_of(@first)) % @interval == 0
     and @pattern.picks(day)
@@ -186,7 +185,6 @@ fn placed_code(ordinal: Ordinal, weekday: Weekday) -> Text {
 fn numeral(number: Int) -> Text {
   claim values.is_plain(result.bytes) and parsed_int(result.bytes) == some(number)
 
-  proof int_reads_back(number, 0)
   "{number}"
 }
 
@@ -195,7 +193,6 @@ fn comma_list(items: [Text]) -> Text {
   claim is_part(result.bytes)
   claim if items.size > 0 { result.bytes.parts(',') == bytes_of(items) }
 
-  proof splits_again(bytes_of(items))
   items.join(",")
 }
 

@@ -63,10 +63,6 @@ proof fn count_ends_it(
 
   claim means(stated, recurrence, clocks)
 
-  prove every day: DayNumber {
-    stated.matches(rule.first, day) == endless.matches(rule.first, day)
-  }
-
   counts_alike(rule, stated, rule.last)
   time.date_round_trip_from_day(rule.first)
   prove every start: LocalTime {
@@ -104,12 +100,7 @@ proof fn until_ends_it(recurrence: Recurrence, clocks: TimeZone, endless: Repeat
 
   claim means(stated, recurrence, clocks)
 
-  prove every day: DayNumber {
-    stated.matches(rule.first, day) == endless.matches(rule.first, day)
-  }
-
   time.date_round_trip_from_day(rule.first)
-  time.date_round_trip_from_day(rule.last)
   prove every start: LocalTime {
     if clocks.keeps_days_in_order() {
       stated.gives(recurrence.first(), clocks, start)

@@ -91,11 +91,4 @@ pub spec fn lacks_controls(text: Str) -> Bool {
 proof fn ascii_bytes_are_chars(text: [u8]) {
   require is_utf8(text)
   claim every byte in text { byte >= 128 or utf8_chars(text).has(Int(byte)) }
-
-  prove every at in 0..text.size {
-    if text[at] < 128 { utf8_chars(text).has(Int(text[at])) }
-  } by {
-    utf8_chars_around(text, at, _ => false)
-    utf8_chars_join(text[..at], text[at..])
-  }
 }

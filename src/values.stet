@@ -99,7 +99,6 @@ fn digits(number: Int, width: Int) -> Text {
   claim result.size == width and reader.number(result.bytes) == some(number)
   claim is_plain(result.bytes)
 
-  proof number_reads_back(number, width)
   number.zero_pad(width)
 }
 

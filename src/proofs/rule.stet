@@ -39,16 +39,6 @@ proof fn states_its_days(rule: Rule) { claim rule.is_stated_by(rule.as_repeat())
 
 spec fn bytes_of(items: [Text]) -> List<List<u8>> { items.map(item => item.bytes) }
 
-proof fn splits_again(items: [List<u8>]) {
-  require every item in items { not item.has(',') }
-  claim if items.size > 0 { items.join(",").parts(',') == items }
-
-  if items.size > 0 {
-    splits_again(items[..items.size - 1])
-    parts_join(items[..items.size - 1].join(","), ',', items[items.size - 1])
-  }
-}
-
 proof fn by_days_read_back(items: [List<u8>], days: [ByDay]) {
   require items.size == days.size
   require every at, item in items { repeat.read_by_day(item) == some(days[at]) }

@@ -9,6 +9,9 @@
   class with a holiday would be shown as "the first, second and fourth Tuesday".
 - **Do the occurrences list a moved session's old start or its new one?** Here the old one, since
   that's what the move refers to.
+- **May a text have a control character or line break from outside ASCII,** such as U+0085 or U+2028?
+  Here it may, and arrives unchanged, since RFC 5545 allows those and ends a line only at CR LF. A
+  reader that breaks lines at them too would see an extra line.
 
 ## Rules that must always hold
 1. My calendar shows exactly the sessions that were supplied: none missing and none invented, even
@@ -33,8 +36,9 @@
   one day.
 - A session may be moved to another session's time.
 - Times and lengths are whole seconds, within the years 1 to 9999. A length may be zero.
-- Every kind of line break in a text becomes a line feed, and control characters other than those and
-  the tab are refused. An empty title, location or description is left out.
+- A CR or CR LF in a text or a name becomes a line feed, and ASCII control characters other than
+  those and the tab are refused. An empty title, location or description is left out.
+- An id, a domain or an e-mail address may have no control character of any kind.
 - A series with no sessions is refused, and one bad series fails the whole file. A calendar with no
   series is allowed.
 - The file has no METHOD, so it's for importing or subscribing to, and isn't an invitation.

@@ -73,24 +73,53 @@ case, at about a millisecond each.
 
 ## What's proved
 
-Whenever `write` returns:
+The claims on `write` are about the text that it returns. They read it as a calendar app would, by
+the description of RFC 5545 in [src/reader/](src/reader/), and
+[src/faithful.stet](src/faithful.stet) says what has to be found. For every call that doesn't panic:
 
-- Each series' rule, with its added dates and without its excluded ones, gives exactly the supplied
-  starts on the zone's clocks. None of those exceptions is needless.
-- Each move has its series' identifier and refers to a start that the series gives, and no start is
-  moved twice.
-- A series' identifier is its id, an @ and the domain, and no two series in a file share one.
-- An escaped text or name has no line break, and a name can't close its quotes. A text reads back as
-  it was supplied, if it has no carriage return.
-- A long line is cut into pieces that fit in 75 bytes and together make up the line. Their type can
-  hold only whole characters.
+- **Valid input is accepted, and nothing else is,** as [src/valid.stet](src/valid.stet) defines it.
+- **Each series is one event, followed by one for each move,** and the file has no other events.
+- **A series shows exactly the supplied starts** on its zone's clocks, by its DTSTART, its RRULE
+  with that rule's COUNT or UNTIL, its RDATEs and its EXDATEs. A COUNT never includes a time that
+  the clocks skip.
+- **No RDATE or EXDATE is needless or repeated.** A skipped time that a rule crosses counts as
+  needing its EXDATE, since some apps would shift it.
+- **A move has its series' identifier and revision,** refers to its original start, and has its new
+  one. That original is a start that the series shows, and no start is moved twice.
+- **An identifier reads back as the id, an @ and the domain,** and no two series in a file share one.
+- **Titles, locations, descriptions, names and addresses read back as they were supplied,** with each
+  CR or CR LF as a line feed. So do lengths, revisions and, to the second, `updated`. An event has
+  no other lines, so a text can't add one.
+- **Every line goes out folded, and unfolds to what it was.** It ends with CR LF, and has at most 75
+  bytes before that, which are whole characters and include no ASCII control character but the tab.
+
+### Where the proofs stop
+
+- They take the zone's clocks from Stet's tz database, as the code does, and not from the file's
+  VTIMEZONE. Of that definition they only say that it's folded and adds no event.
+- For a rule that ends with UNTIL, the two points on starts and exceptions suppose that in its zone
+  a time of day always comes later on a later date. A test checks that for every zone, up to 2100.
+- They don't show that src/reader/ has understood the RFC. The tests below check that.
+
+## What's checked at run time
+
+A zone's name and its abbreviations come from the tz database. Each call checks that they can be
+written as they are.
 
 ## What's only tested
 
-- Putting those rules, dates and pieces together as text, and everything about time zones. A script
-  has python-dateutil read 2,000 generated series back, and compares the instants.
-- That no other rule needs fewer exceptions, by comparison with a search of every rule.
-- That valid input is accepted, and that each kind of bad input is refused.
+- **That no other rule needs fewer exceptions,** and that a tie goes to fewer added dates, by
+  comparison with a search of every rule. The longest intervals and other ties have examples.
+- **Each VTIMEZONE:** that there's one for each zone but UTC, with the right offset at the start and
+  end of every session.
+- **That excluding a skipped time can't remove a real session** in an app that shifts such times.
+- The lines that begin and end the calendar, which `Problem` a bad series gets, and that `write`
+  doesn't panic.
+
+[test/read_back.py](test/read_back.py) writes about 2,200 generated series, with every field filled
+in, and compares what it reads back with the input and with the system's tz database. It has a
+strict reader of its own, so it always runs. Where python-dateutil is installed, that has to agree
+on every rule and every start too. It's the only one of the readers that someone else wrote.
 
 No file has been tried in a calendar app. Some apps support only part of RFC 5545, and added dates
 (RDATE) are the likeliest gap. The time zones are those of the Stet that builds your program.

@@ -1,5 +1,5 @@
-// Which input a calendar file can hold faithfully. Only claims use this, and it shares no test with
-// the checks that it describes.
+// Which input a calendar file can hold faithfully. Only claims use this. It shares nothing with the
+// checks that it describes, apart from looking up a zone and its clocks.
 import zone { LocalTime }
 import ../calendar_file { Move, Person, Series }
 import ./time_zone { TimeZone }

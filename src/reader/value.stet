@@ -1,6 +1,7 @@
 // What a calendar app makes of a value, by RFC 5545, section 3.3.
 //
-// The modules in this folder are only for claims. They call none of the code that writes.
+// The modules in this folder are only for claims. They call none of the code that writes, except to
+// ask a zone for its name and for the instant of a local time.
 import time { Date, TimeOfDay }
 import zone { LocalTime }
 

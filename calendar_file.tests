@@ -329,3 +329,13 @@ test "no text can add a line to the file, or make one too long" (text: Text) {
   expect written.split_text("\r\n")
     .all(line => line.size <= 75 and not line.has('\r') and not line.has('\n'))
 }
+
+test "Unicode's other line breaks are escaped in a text or a name, and refused in an identifier" {
+  broken = "Yoga{each("\u{85}", "\u{2028}", "\u{2029}")}Level 2"
+  series = Series { ..pottery(), title: broken, attendees: [Person { email: "a@b", name: broken }] }
+  expect lines_of(file(series), "SUMMARY ATTENDEE")
+    == [`SUMMARY:Yoga\nLevel 2`, `ATTENDEE;CN="Yoga^nLevel 2":mailto:a@b`]
+
+  expect problem_with(Series { ..pottery(), id: broken }) == :bad_id
+  expect write(broken.replace(" ", ""), [pottery()]) fails BadDomain {}
+}

@@ -339,3 +339,44 @@ test "Unicode's other line breaks are escaped in a text or a name, and refused i
   expect problem_with(Series { ..pottery(), id: broken }) == :bad_id
   expect write(broken.replace(" ", ""), [pottery()]) fails BadDomain {}
 }
+
+// Returns a file with this text in one of the fields that a caller fills in.
+fn file_with(text: Str, field: Int) -> Text {
+  moved = move("2027-01-12T18:00", "2027-01-14T19:00")
+  series = match field {
+    0 => return write(text, [pottery()])
+    1 => Series { ..pottery(), id: text }
+    2 => Series { ..pottery(), title: text }
+    3 => Series { ..pottery(), location: text }
+    4 => Series { ..pottery(), description: text }
+    5 => Series { ..pottery(), moves: [Move { ..moved, title: text }] }
+    6 => Series { ..pottery(), moves: [Move { ..moved, location: text }] }
+    7 => Series { ..pottery(), organizer: Person { email: "a@b", name: text } }
+    8 => Series { ..pottery(), organizer: Person { email: "{text}@{text}" } }
+    9 => Series { ..pottery(), attendees: [Person { email: "a@b", name: text }] }
+    else => Series { ..pottery(), attendees: [Person { email: "{text}@{text}" }] }
+  }
+
+  file(series)
+}
+
+// Counts the characters at which any reader might end a line. These are Unicode's mandatory breaks
+// (UAX #14), and the three separators that Python adds.
+fn line_breaks_in(text: Str) -> Int {
+  text.char_list().count(c => Int(c) is 0x0a..=0x0d | 0x1c..=0x1e | 0x85 | 0x2028 | 0x2029)
+}
+
+const spaces_and_controls: List<Char> = List
+  .filled_by(0x1_0000, code => u32(code))
+  .filter_map(code => Char.of(code))
+  .filter(c => c.is_space() or c.is_unsafe_to_print())
+
+test "no space or control character in any field adds a line, wherever a reader ends its lines" {
+  field = each(0..=10)
+  usual = line_breaks_in(file_with("ab", field))
+  for c in spaces_and_controls {
+    // The claims on `write` say which of these it may refuse.
+    written = file_with("a{c}b", field) catch _ { continue }
+    expect line_breaks_in(written.replace("\r\n ", "")) == usual
+  }
+}

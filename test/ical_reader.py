@@ -35,6 +35,9 @@ def content_lines(data):
     for line in data.split(b"\r\n"):
         assert len(line) <= 75 and not re.search(rb"[\x00-\x08\x0a-\x1f\x7f]", line), line
         line.decode()  # This fails if a fold has split a character.
+
+    # A reader that ends a line at every kind of line break has to find the same ones.
+    assert data.decode().splitlines() == data.decode().split("\r\n")[:-1], "an unescaped line break"
     return re.sub(rb"\r\n[ \t]", b"", data).decode().split("\r\n")[:-1]
 
 

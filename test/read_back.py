@@ -32,6 +32,10 @@ DOMAINS = ["example.com", "bücher.example", "a,b;c\\n.example"]
 # These have a meaning in a text, a parameter or an address, or take more than one byte.
 AWKWARD = "ab,;:\\nN\"^'%=?é€🧘"
 
+# What Python takes for the end of a line, less the ASCII control characters that a text can't have.
+LINE_BREAKS = "".join(char for char in map(chr, range(sys.maxunicode + 1))
+                      if char.splitlines() != [char] and (char > "\x7f" or char in "\r\n"))
+
 
 def instant(local, zone):
     return local.replace(tzinfo=zone).astimezone(timezone.utc)
@@ -64,7 +68,7 @@ def planned_starts(rng, year):
 
 def make_text(rng):
     size = rng.choice([0, rng.randint(1, 10), rng.randint(1, 120)])
-    return "".join(rng.choices(AWKWARD + " \t\r\n", k=size))
+    return "".join(rng.choices(AWKWARD + " \t" + LINE_BREAKS, k=size))
 
 
 def make_word(rng):
@@ -140,8 +144,7 @@ def make_calendars(rng):
 
 
 def dateutil_zones(data):
-    text = data.replace(b"\r\n ", b"").decode()
-    defined = tz.tzical(io.StringIO(text[:text.index("\r\nBEGIN:VEVENT")]))
+    defined = tz.tzical(io.StringIO(data.replace(b"\r\n ", b"").decode()))
     zones = {name: defined.get(name) for name in defined.keys()}
 
     # Python can't hold the 24 hours that dateutil takes for Samoa's daylight saving in 2011. Only
@@ -211,7 +214,7 @@ def check(series, most_exceptions, clocks, events):
 
 def check_details(event, expected, starts, clocks):
     def with_line_feeds(text):
-        return re.sub("\r\n?", "\n", text)
+        return re.sub(f"\r\n|[{LINE_BREAKS}]", "\n", text)
 
     length = ical.duration(event.one("DURATION").value)
     assert length == timedelta(seconds=expected["length"])

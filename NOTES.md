@@ -9,9 +9,8 @@
   class with a holiday would be shown as "the first, second and fourth Tuesday".
 - **Do the occurrences list a moved session's old start or its new one?** Here the old one, since
   that's what the move refers to.
-- **May a text have a control character or line break from outside ASCII,** such as U+0085 or U+2028?
-  Here it may, and arrives unchanged, since RFC 5545 allows those and ends a line only at CR LF. A
-  reader that breaks lines at them too would see an extra line.
+- **Should U+0085, U+2028 and U+2029 in a text arrive unchanged?** Here each becomes a line feed.
+  RFC 5545 allows them as they are, but some readers end a line there, which would break rule 5.
 
 ## Rules that must always hold
 1. My calendar shows exactly the sessions that were supplied: none missing and none invented, even
@@ -36,9 +35,11 @@
   one day.
 - A session may be moved to another session's time.
 - Times and lengths are whole seconds, within the years 1 to 9999. A length may be zero.
-- A CR or CR LF in a text or a name becomes a line feed, and ASCII control characters other than
-  those and the tab are refused. An empty title, location or description is left out.
-- An id, a domain or an e-mail address may have no control character of any kind.
+- A CR, CR LF, U+0085, U+2028 or U+2029 in a text or a name becomes a line feed. ASCII control
+  characters other than line breaks and the tab are refused, and those outside ASCII arrive unchanged.
+- An empty title, location or description is left out.
+- An id, a domain or an e-mail address may have no control character of any kind. An id or a domain
+  may have no U+2028 or U+2029 either.
 - A series with no sessions is refused, and one bad series fails the whole file. A calendar with no
   series is allowed.
 - The file has no METHOD, so it's for importing or subscribing to, and isn't an invitation.

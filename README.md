@@ -88,8 +88,8 @@ the description of RFC 5545 in [src/reader/](src/reader/), and
   one. That original is a start that the series shows, and no start is moved twice.
 - **An identifier reads back as the id, an @ and the domain,** and no two series in a file share one.
 - **Titles, locations, descriptions, names and addresses read back as they were supplied,** with each
-  CR or CR LF as a line feed. So do lengths, revisions and, to the second, `updated`. An event has
-  no other lines, so a text can't add one.
+  line break as a line feed. So do lengths, revisions and, to the second, `updated`. An event has
+  no other lines, so a text can't add one for a reader that ends its lines at CR LF.
 - **Every line goes out folded, and unfolds to what it was.** It ends with CR LF, and has at most 75
   bytes before that, which are whole characters and include no ASCII control character but the tab.
 
@@ -113,6 +113,8 @@ written as they are.
 - **Each VTIMEZONE:** that there's one for each zone but UTC, with the right offset at the start and
   end of every session.
 - **That excluding a skipped time can't remove a real session** in an app that shifts such times.
+- **That no field adds a line for a reader that also ends one at U+0085, U+2028 or U+2029,** as
+  python-dateutil does.
 - The lines that begin and end the calendar, which `Problem` a bad series gets, and that `write`
   doesn't panic.
 

@@ -55,7 +55,7 @@ pub data Move {
 // iCalendar's integers have 32 bits.
 pub type Revision = Int where 0 <= it <= 2_147_483_647
 
-// The domain was empty, or had an @, a space or a control character.
+// The domain was empty, or had an @, a space, a line break or a control character.
 pub data BadDomain {}
 
 // The series with this id can't be written as it is.
@@ -101,7 +101,7 @@ BadSeries is Shown {
 Problem is Shown {
   fn text(self) -> Text {
     match self {
-      :bad_id => "its id is empty or has a control character"
+      :bad_id => "its id is empty, or has a line break or a control character"
       :duplicate_id => "another series has the same id"
       :unknown_time_zone(name) => "no time zone is named \"{name}\""
       :no_sessions => "it has no sessions"

@@ -1,4 +1,5 @@
-// Refuses what a calendar file can't hold faithfully. Each function fails with a Problem.
+// Refuses what a calendar file can't hold faithfully. A check that doesn't pass fails with a
+// Problem.
 import time
 import zone { LocalTime }
 import ../calendar_file { Person, Problem, Series }
@@ -28,7 +29,7 @@ pub fn series_span(series: Series, clocks: TimeZone) -> Span {
   claim succeeds == valid.has_valid_fields(series, clocks)
   claim if succeeds { result.covers_series(series, clocks) }
 
-  if series.id.is_empty() or series.id.has_controls() { fail Problem.bad_id }
+  if not is_key(series.id) { fail Problem.bad_id }
   if not is_in_range(series.updated) { fail Problem.out_of_range }
   for text in [series.title, series.location, series.description] { check_text(text) }
   if series.organizer is some(organizer) { check_person(organizer) }
@@ -52,6 +53,17 @@ pub fn series_span(series: Series, clocks: TimeZone) -> Span {
   }
 
   span
+}
+
+// Whether an id or a domain can be part of an identifier. A line break can't become a line feed
+// there as it does in a text, since two identifiers might then be the same.
+pub fn is_key(text: Str) -> Bool {
+  claim result == valid.is_key(text)
+
+  not (text.is_empty()
+    or text.has_controls()
+    or text.contains("\u{2028}")
+    or text.contains("\u{2029}"))
 }
 
 // Checks that each move has a session of its own to replace.

@@ -135,7 +135,7 @@ fn write_identity(edit out: Lines, uid: Str, series: Series) {
       .plus("DTSTAMP", [:instant(series.updated.seconds())])
       .plus("SEQUENCE", [:number(series.revision)])
 
-  out.add(property.plain("UID", values.text(uid)))
+  out.add(property.plain("UID", values.exact_text(uid)))
   out.add(property.plain("DTSTAMP", values.utc_time(series.updated)))
   proof number_reads_back(series.revision, 0)
   out.add(property.plain("SEQUENCE", "{series.revision}"))

@@ -112,9 +112,7 @@ pub fn all(domain: Str, all_series: [Series]) -> List<Entry> {
   }
 
   // With an @ in the domain, two owners' ids could give one identifier.
-  if domain.is_empty() or domain.has('@') or domain.has(' ') or domain.has_controls() {
-    fail BadDomain {}
-  }
+  if not checks.is_key(domain) or domain.has('@') or domain.has(' ') { fail BadDomain {} }
 
   var entries = List<Entry>(), uids = Set<Text>()
   for at, series in all_series {

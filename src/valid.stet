@@ -10,7 +10,17 @@ pub spec fn is_input(domain: Str, all_series: [Series]) -> Bool {
     and every series in all_series { is_series(series) }
 }
 
-pub spec fn is_domain(domain: Str) -> Bool { is_word(domain) and not domain.bytes.has('@') }
+pub spec fn is_domain(domain: Str) -> Bool {
+  is_key(domain) and not domain.bytes.has(' ') and not domain.bytes.has('@')
+}
+
+// It can be one half of an identifier.
+pub spec fn is_key(text: Str) -> Bool {
+  text.size > 0
+    and lacks_controls(text)
+    and not text.bytes.contains("\u{2028}")
+    and not text.bytes.contains("\u{2029}")
+}
 
 pub spec fn is_series(series: Series) -> Bool {
   opaque
@@ -21,8 +31,7 @@ pub spec fn is_series(series: Series) -> Bool {
 
 pub spec fn has_valid_fields(series: Series, clocks: TimeZone) -> Bool {
   opaque
-  series.id.size > 0
-    and lacks_controls(series.id)
+  is_key(series.id)
     and is_in_range(series.updated)
     and is_text(series.title.bytes)
     and is_text(series.location.bytes)

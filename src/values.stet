@@ -15,11 +15,19 @@ pub fn is_writable(text: Str) -> Bool {
 // Returns a TEXT value. Every kind of line break becomes \n.
 pub fn text(value: Str) -> Text {
   claim not result.bytes.has('\r') and not result.bytes.has('\n')
-  claim if not value.bytes.has('\r') { reader.read_text(result.bytes) == value.bytes }
   claim reader.read_text(result.bytes) == as_delivered(value.bytes)
   claim if valid.is_text(value.bytes) { reader.is_printable(result.bytes) }
 
-  plain = with_line_feeds(value)
+  exact_text(with_line_feeds(value))
+}
+
+// Returns a TEXT value that reads back byte for byte, as an identifier has to.
+pub fn exact_text(plain: Str) -> Text {
+  proved require not plain.bytes.has('\r')
+  claim not result.bytes.has('\r') and not result.bytes.has('\n')
+  claim reader.read_text(result.bytes) == plain.bytes
+  claim if valid.is_text(plain.bytes) { reader.is_printable(result.bytes) }
+
   var out = List<u8>()
   for at, byte in plain.bytes {
     invariant out == escaped(plain.bytes[..at])
@@ -138,20 +146,28 @@ pub fn offset(seconds: zone.OffsetSeconds) -> Text {
   "{sign}{(size / 3600).zero_pad(2)}{(size / 60 % 60).zero_pad(2)}{odd_seconds}"
 }
 
+// RFC 5545 allows Unicode's other line breaks as they are, but some readers end a line at them.
 fn with_line_feeds(value: Str) -> Text {
   claim not result.bytes.has('\r')
   claim result.bytes == as_delivered(value.bytes)
   claim if valid.is_text(value.bytes) { valid.is_text(result.bytes) }
 
-  if not value.has('\r') { return value }
-  value.replace("\r\n", "\n").replace("\r", "\n")
+  value
+    .replace("\r\n", "\n")
+    .replace("\r", "\n")
+    .replace("\u{85}", "\n")
+    .replace("\u{2028}", "\n")
+    .replace("\u{2029}", "\n")
 }
 
 // How a text has to arrive: as it was written, but with one kind of line break.
 pub spec fn as_delivered(text: [u8]) -> [u8] {
-  claim if not text.has('\r') { result == text }
-
-  text.replace("\r\n", "\n").replace("\r", "\n")
+  text
+    .replace("\r\n", "\n")
+    .replace("\r", "\n")
+    .replace("\u{85}", "\n")
+    .replace("\u{2028}", "\n")
+    .replace("\u{2029}", "\n")
 }
 
 spec fn escaped(bytes: [u8]) -> [u8] {

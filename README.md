@@ -80,10 +80,10 @@ the description of RFC 5545 in [src/reader/](src/reader/), and
 - **Valid input is accepted, and nothing else is,** as [src/valid.stet](src/valid.stet) defines it.
 - **Each series is one event, followed by one for each move,** and the file has no other events.
 - **A series shows exactly the supplied starts** on its zone's clocks, by its DTSTART, its RRULE
-  with that rule's COUNT or UNTIL, its RDATEs and its EXDATEs. A COUNT never includes a time that
-  the clocks skip.
-- **No RDATE or EXDATE is needless or repeated.** A skipped time that a rule crosses counts as
-  needing its EXDATE, since some apps would shift it.
+  with that rule's COUNT or UNTIL, its RDATEs and its EXDATEs.
+- **A time that the clocks skip never becomes a session.** No COUNT includes one, and one that a rule
+  crosses has an EXDATE, since some apps would shift it.
+- **No other EXDATE, and no RDATE, is needless,** and none is repeated.
 - **A move has its series' identifier and revision,** refers to its original start, and has its new
   one. That original is a start that the series shows, and no start is moved twice.
 - **An identifier reads back as the id, an @ and the domain,** and no two series in a file share one.
@@ -97,8 +97,9 @@ the description of RFC 5545 in [src/reader/](src/reader/), and
 
 - They take the zone's clocks from Stet's tz database, as the code does, and not from the file's
   VTIMEZONE. Of that definition they only say that it's folded and adds no event.
-- For a rule that ends with UNTIL, the two points on starts and exceptions suppose that in its zone
-  a time of day always comes later on a later date. A test checks that for every zone, up to 2100.
+- For a rule that ends with UNTIL, the three points on starts, skipped times and exceptions suppose
+  that in its zone a time of day always comes later on a later date. A test checks that for every
+  zone, up to 2100.
 - They don't show that src/reader/ has understood the RFC. The tests below check that.
 
 ## What's checked at run time

@@ -55,11 +55,23 @@ pub spec fn has_sessions(event: Component, clocks: TimeZone, starts: [LocalTime]
   if sessions.has_until(event) and not clocks.keeps_days_in_order() { return true }
 
   (every start: LocalTime { sessions.shows(event, clocks, start) == starts.has(start) })
+    and invents_no_skipped_time(event, clocks)
     and needs_every_exception(event, clocks)
 }
 
-// Without any one RDATE or EXDATE, an app would show something else. A time that the clocks skip
-// is excluded for the sake of apps that would shift it.
+// Apps disagree on a time that the clocks skip. So no COUNT includes one, and any that a rule
+// crosses is excluded, or an app that shifts it would show a session that nobody supplied.
+pub spec fn invents_no_skipped_time(event: Component, clocks: TimeZone) -> Bool {
+  every start: LocalTime {
+    if clocks.instant(start) is none {
+      not sessions.rule_gives(event, clocks, start)
+        and (sessions.lists(event.exdate, clocks, start)
+          or not sessions.rule_crosses(event, clocks, start))
+    }
+  }
+}
+
+// Without any one RDATE or EXDATE, an app would show something else.
 pub spec fn needs_every_exception(event: Component, clocks: TimeZone) -> Bool {
   event.rdate.all_distinct(value => value)
     and event.exdate.all_distinct(value => value)
@@ -67,7 +79,7 @@ pub spec fn needs_every_exception(event: Component, clocks: TimeZone) -> Bool {
       is_given = sessions.rule_gives(event, clocks, start)
       is_added = sessions.lists(event.rdate, clocks, start)
       if sessions.lists(event.exdate, clocks, start) {
-        not is_added and (is_given or clocks.instant(start) is none)
+        not is_added and (is_given or sessions.rule_crosses(event, clocks, start))
       } else {
         not (is_added and is_given)
       }

@@ -35,14 +35,17 @@ pub fn ended_rule(recurrence: Recurrence, rule_starts: [LocalTime], clocks: Time
   out
 }
 
-// Whether an app that reads `stated` finds just the rule's starts, less any that the clocks skip.
+// Whether an app that reads `stated` finds just the rule's starts, and crosses those of them that
+// the clocks skip.
 pub spec fn means(stated: Repeat, recurrence: Recurrence, clocks: TimeZone) -> Bool {
   opaque
   stated.is_defined(recurrence.first())
     and if stated.until is none or clocks.keeps_days_in_order() {
       every start: LocalTime {
         stated.gives(recurrence.first(), clocks, start)
-          == (recurrence.rule_gives(start) and clocks.instant(start) is not none)
+            == (recurrence.rule_gives(start) and clocks.instant(start) is not none)
+          and stated.crosses(recurrence.first(), clocks, start)
+            == (recurrence.rule_gives(start) and clocks.instant(start) is none)
       }
     } else {
       true

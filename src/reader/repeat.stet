@@ -137,6 +137,24 @@ pub spec fn Repeat.gives(self, first: LocalTime, clocks: TimeZone, start: LocalT
   clocks.instant(start) is some(moment) and moment.seconds() <= until
 }
 
+// Whether the clocks skip `start`, and the rule would give it on the way to its UNTIL. Some apps
+// drop such a time, and others shift it across the gap.
+pub spec fn Repeat.crosses(self, first: LocalTime, clocks: TimeZone, start: LocalTime) -> Bool {
+  opaque
+  until = @until else return false
+  day = time.epoch_day(start.date)
+
+  clocks.instant(start) is none
+    and start.time == first.time
+    and @matches(time.epoch_day(first.date), day)
+    and any later: LocalTime {
+      later.time == start.time
+        and time.epoch_day(later.date) > day
+        and clocks.instant(later) is some(moment)
+        and moment.seconds() <= until
+    }
+}
+
 pub spec fn Repeat.count_through(self, first: Int, last: Int) -> Int {
   range_list(first, last + 1).count(day => @matches(first, day))
 }

@@ -17,6 +17,12 @@ pub spec fn rule_gives(event: Component, clocks: TimeZone, start: LocalTime) -> 
   event.rrule[0] is :repeat(rule) and rule.gives(first.local, clocks, start)
 }
 
+// Whether the rule passes over this time, which the clocks skip.
+pub spec fn rule_crosses(event: Component, clocks: TimeZone, start: LocalTime) -> Bool {
+  [:time(first)] = event.dtstart else return false
+  event.rrule is [:repeat(rule)] and rule.crosses(first.local, clocks, start)
+}
+
 pub spec fn lists(values: [Value], clocks: TimeZone, start: LocalTime) -> Bool {
   values.has(:time(Zoned { zone: clocks.name.bytes, local: start }))
 }

@@ -76,6 +76,11 @@ test "a single session has no rule, and UTC needs no definition" {
   expect not text.contains("VTIMEZONE")
 }
 
+test "a series with no pattern has a rule for its added dates to go with" {
+  expect lines_of(file(pottery("2027-01-05T18:00 2027-01-12T10:00")), "RRULE RDATE")
+    == ["RRULE:FREQ=DAILY;COUNT=1", "RDATE;TZID=Europe/Berlin:20270112T100000"]
+}
+
 test "the order of the starts and any repeats make no difference" {
   expect file(pottery("2027-01-12T18:00 2027-01-05T18:00 2027-01-12T18:00")) == file(pottery())
 }
@@ -115,8 +120,17 @@ test "a zone's definition reaches the end of a session that runs over a change o
 }
 
 test "a calendar with no series is still valid" {
-  text = write("example.com", [])
-  expect text.contains("BEGIN:VTIMEZONE") and not text.contains("VEVENT")
+  expect write("example.com", []).lines().join(" ")
+    == "BEGIN:VCALENDAR VERSION:2.0 PRODID:-//Calendar File Builder//calendar_file//EN "
+      + "BEGIN:VTIMEZONE TZID:UTC BEGIN:STANDARD DTSTART:19700101T000000 TZOFFSETFROM:+0000 "
+      + "TZOFFSETTO:+0000 TZNAME:UTC END:STANDARD END:VTIMEZONE END:VCALENDAR"
+}
+
+test "a failure names the series that's at fault" {
+  all_series = [pottery(), Series { ..pottery(""), id: "yoga" }, Series { ..pottery(), id: "judo" }]
+  expect write("example.com", all_series) fails BadSeries { id: "yoga", problem: :no_sessions }
+  bad = BadSeries { id: "yoga", problem: :no_sessions }
+  expect "{bad}" == `series "yoga": it has no sessions`
 }
 
 test "what the file can't hold is refused" {

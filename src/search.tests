@@ -48,6 +48,15 @@ test "an exclusion wins a tie with an addition" {
   expect found("01-05 01-12 01-19 02-02") == "FREQ=WEEKLY;BYDAY=TU 5 from 01-05 -01-26"
 }
 
+test "any other tie goes to weekly, then monthly, then daily" {
+  expect found("02-15 03-15") == "FREQ=WEEKLY;INTERVAL=4;BYDAY=MO;WKST=MO 2 from 02-15"
+  expect found("01-15 02-15") == "FREQ=MONTHLY;BYMONTHDAY=15 2 from 01-15"
+}
+
+test "the last day of the month wins a tie with a date that some months lack" {
+  expect found("07-31 08-31") == "FREQ=MONTHLY;BYMONTHDAY=-1 2 from 07-31"
+}
+
 test "with no pattern, the rule gives just the first start" {
   expect found("01-05") == "FREQ=DAILY 1 from 01-05"
   expect found("01-05T09:00 01-12T10:00") == "FREQ=DAILY 1 from 01-05 +01-12"

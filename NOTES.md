@@ -2,8 +2,13 @@
 
 ## Open questions about the spec
 - **May an added date come before the rule's first date?** Here it may, since that needs the fewest
-  exceptions, as with a taster session before a weekly course. RFC 5545 gathers every RDATE, but it
-  also calls DTSTART the first instance, so a strict reader might drop such a date.
+  exceptions, as with a taster session, or a two-week break after a weekly course's first session.
+  RFC 5545 gathers every RDATE, but it also calls DTSTART the first instance, so a strict reader might
+  drop such a date. python-dateutil keeps it. The alternative is to begin every rule at the earliest
+  session, and then a taster at another time of day would make the whole course added dates.
+- **Does a session ever start in the hour that repeats when the clocks go back?** Here a local time
+  means its first showing, as in RFC 5545, so only a series in UTC can name the second. The
+  alternative is to take starts as instants, and write such a session as an added date in UTC.
 - **Which patterns count as daily, weekly and monthly?** The spec doesn't list them. README.md has
   the list, and "fewest" means fewest among those. A monthly rule names at most two days, or a weekly
   class with a holiday would be shown as "the first, second and fourth Tuesday".

@@ -45,7 +45,9 @@ and these for the moved session:
     DTSTART;TZID=Europe/Berlin:20270127T190000
     RECURRENCE-ID;TZID=Europe/Berlin:20270126T180000
 
-- **Starts** are times on the zone's clocks. For a Moment, use `Zone.to_local`.
+- **Starts** are times on the zone's clocks. For a Moment, use `Zone.to_local`. But when the clocks
+  go back, a time that they show twice means the first, so a session in the repeated hour would be
+  shown too early. Write a series that has one in the zone "UTC".
 - **A moved session** stays in `starts` at its original time. Its `Move` may also give it another
   length, title or location.
 - **To update a series,** write it again with the same `id` and domain, and a higher `revision`.
@@ -97,10 +99,14 @@ the description of RFC 5545 in [src/reader/](src/reader/), and
 
 - They take the zone's clocks from Stet's tz database, as the code does, and not from the file's
   VTIMEZONE. Of that definition they only say that it's folded and adds no event.
+- They look a zone up with the code's own function, so it's only tested that every name in the
+  database is accepted.
 - For a rule that ends with UNTIL, the three points on starts, skipped times and exceptions suppose
   that in its zone a time of day always comes later on a later date. A test checks that for every
   zone, up to 2100.
-- They don't show that src/reader/ has understood the RFC. The tests below check that.
+- They don't show that src/reader/ has understood the RFC, or that the text keeps to the RFC's
+  grammar where that reader is lenient, as with a repeated part of a rule. The tests below check that.
+- That reader shows an added date that's earlier than DTSTART, which a strict app might drop.
 
 ## What's checked at run time
 

@@ -22,7 +22,8 @@ pub data Series {
   // An IANA name, such as "Europe/Berlin" or "UTC".
   time_zone: Text,
 
-  // When each session starts on that zone's clocks, in any order.
+  // When each session starts on that zone's clocks, in any order. A time that they show twice means
+  // the first.
   starts: List<LocalTime>,
   length: Duration,
 

@@ -127,9 +127,7 @@ pub fn all(domain: Str, all_series: [Series]) -> List<Entry> {
 
     // An id and a domain that have no control characters make an identifier that has none.
     prove valid.lacks_controls(domain)
-    prove if valid.lacks_controls(series.id) { valid.is_text(uid.bytes) } by {
-      prove valid.is_text(series.id.bytes) and valid.is_text(domain.bytes)
-    }
+    prove if valid.lacks_controls(series.id) { valid.is_text(uid.bytes) }
 
     if uids.has(uid) { fail BadSeries { id: series.id, problem: :duplicate_id } }
     uids.add(uid)

@@ -1,21 +1,12 @@
 # Notes
 
 ## Open questions about the spec
-- **May an added date come before the rule's first date?** Here it may, since that needs the fewest
-  exceptions, as with a taster session, or a two-week break after a weekly course's first session.
-  RFC 5545 gathers every RDATE, but it also calls DTSTART the first instance, so a strict reader might
-  drop such a date. python-dateutil keeps it. The alternative is to begin every rule at the earliest
-  session, and then a taster at another time of day would make the whole course added dates.
-- **Does a session ever start in the hour that repeats when the clocks go back?** Here a local time
-  means its first showing, as in RFC 5545, so only a series in UTC can name the second. The
-  alternative is to take starts as instants, and write such a session as an added date in UTC.
-- **Which patterns count as daily, weekly and monthly?** The spec doesn't list them. README.md has
-  the list, and "fewest" means fewest among those. A monthly rule names at most two days, or a weekly
-  class with a holiday would be shown as "the first, second and fourth Tuesday".
-- **Do the occurrences list a moved session's old start or its new one?** Here the old one, since
-  that's what the move refers to.
-- **Should U+0085, U+2028 and U+2029 in a text arrive unchanged?** Here each becomes a line feed.
-  RFC 5545 allows them as they are, but some readers end a line there, which would break rule 5.
+- **Should an update be refused if writing would refuse its result?** The ticket's refusals don't
+  include that. Here it is, as `out_of_range`, since a kept list that can't be written would stop
+  every later update. It takes a time of update outside the years 1 to 9999, or a dropped session
+  that today's length would carry past 9999.
+- **Is a new order of attendees a change?** Here it is, since the events list them in order, and the
+  ticket only excuses the order of starts, moves and cancellations.
 
 ## Rules that must always hold
 1. My calendar shows exactly the sessions that were supplied: none missing and none invented, even
@@ -25,9 +16,15 @@
 4. A series keeps its identifier whatever else about it changes, and never shares it with another.
 5. A title or a name arrives as it was written, and can never add a line of its own to the file.
 6. Folding a long line never splits a character or loses a byte, and leaves no line over 75 bytes.
+7. The latest file shows me the same sessions whichever earlier ones I imported, even in an app that
+   never deletes an event, and replaces one only for a higher revision.
+8. An update raises a series' revision exactly when its events change, and never lowers it.
+9. After an update, a series in today's list has exactly today's uncancelled sessions left
+   uncancelled.
 
 ## Other rules
 - Starts may come in any order, and one that's listed twice is one session.
+- A rule needn't begin at the earliest session, so an added date may come before its first date.
 - Of two rules with as many exceptions, the one with fewer added dates wins. At one time of day, a
   remaining tie goes to the rule that names fewer days, and then to weekly, monthly and daily in that
   order.
@@ -36,8 +33,8 @@
   where an app could shift that time to (03:30 for a skipped 02:30), since the exclusion would remove
   that session. Rule 1 comes before rule 2 there.
 - A rule ends with COUNT, or with UNTIL if it crosses a skipped time.
-- A single session has no rule. If it's moved, or the series has no pattern, it gets a rule that gives
-  one day.
+- A single session has no rule. If it has an event of its own, or the series has no pattern, it gets
+  a rule that gives one day.
 - A session may be moved to another session's time.
 - Times and lengths are whole seconds, within the years 1 to 9999. A length may be zero.
 - A CR, CR LF, U+0085, U+2028 or U+2029 in a text or a name becomes a line feed. ASCII control
@@ -48,3 +45,23 @@
 - A series with no sessions is refused, and one bad series fails the whole file. A calendar with no
   series is allowed.
 - The file has no METHOD, so it's for importing or subscribing to, and isn't an invitation.
+- A cancelled session stays among the starts, counts for the pattern, and has an event of its own with
+  STATUS:CANCELLED, at its new time if it's moved. Cancelling it twice is cancelling it once, and
+  cancelling a time that isn't a start is refused.
+- A series that's cancelled as a whole has that status on every event. Other events have no status.
+- A series' own event comes first, then its moves, and then its other cancelled sessions, each in the
+  order that they're listed.
+- An update matches series by id. It returns today's in order, and then the missing ones in their
+  earlier order. A new series is returned as supplied, and only its revision and time of change count.
+- A session that had an event of its own keeps one for good, at its original start and with the
+  series' details unless today's list moves it. If it's no longer among the starts, it's cancelled.
+- A missing series stays. Its sessions that begin at or after the update, by their moved times, are
+  cancelled. If none began earlier, cancelled or not, it's cancelled as a whole instead. One that's
+  already cancelled as a whole stays as it is.
+- A series whose events say the same as before is returned as the earlier list has it. The kind of a
+  line break doesn't count, nor whether a move repeats a detail of its series or leaves it out. Any
+  other gets the earlier revision plus one, and the time of the update.
+- An update is refused for a series that writing would refuse, in either list, for a revision that
+  would pass its limit, and for a new time zone where a session had an event of its own.
+- Any list can be saved and loaded, even one that writing would refuse. Loading refuses text that's cut
+  short or isn't a saved list.

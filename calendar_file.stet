@@ -39,6 +39,9 @@ pub data Series {
 
   // Whoever gets the file can read these, so give each customer a file that lists only them.
   attendees: List<Person> = [],
+
+  // Cancels the series as a whole, with all of its sessions.
+  is_cancelled: Bool = false,
 }
 
 pub data Person { email: Text, name: Text = "" }

@@ -292,6 +292,16 @@ test "a move needs a session of its own, and a time and text that can be written
   expect problem_with_moves([Move { ..move(first, other), location: "\0" }]) == :control_character
 }
 
+const january = "2027-01-05T18:00 2027-01-12T18:00 2027-01-19T18:00 2027-01-26T18:00"
+
+test "a series that's cancelled as a whole has that status on every event, and nothing else new" {
+  series = Series { ..pottery(january), moves: [move("2027-01-19T18:00", "2027-01-20T19:00")] }
+  text = file(Series { ..series, is_cancelled: true })
+  expect lines_of(text, "STATUS END:VEVENT")
+    == ["STATUS:CANCELLED", "END:VEVENT", "STATUS:CANCELLED", "END:VEVENT"]
+  expect text.replace("STATUS:CANCELLED\r\n", "") == file(series)
+}
+
 test "the organizer and attendees are on the series and on each moved session" {
   series = Series {
     ..pottery(),

@@ -84,6 +84,7 @@ fn write_entry(edit out: Lines, entry: Entry) {
 spec fn says(found: Component, entry: Entry, event: Event) -> Bool {
   faithful.belongs_to(found, event.uid.bytes, entry.series)
     and faithful.has_details(found, event.length, event.title, event.location)
+    and found.status == faithful.status(event.is_cancelled)
     and found.dtstart == [time_value(entry.clocks.name, event.start)]
     and match event.replaces {
       some(original) => found.recurrence_id == [time_value(entry.clocks.name, original)]
@@ -116,6 +117,7 @@ fn write_event(edit out: Lines, entry: Entry, event: Event) {
     }
   }
 
+  write_status(edit out, event.is_cancelled)
   write_text(edit out, "SUMMARY", event.title)
   write_text(edit out, "LOCATION", event.location)
   write_text(edit out, "DESCRIPTION", entry.series.description)
@@ -146,6 +148,14 @@ fn write_length(edit out: Lines, length: Duration) {
   claim out.reading() == (old out).reading().plus("DURATION", [:seconds(length.seconds())])
 
   out.add(property.plain("DURATION", values.duration(length)))
+}
+
+fn write_status(edit out: Lines, is_cancelled: Bool) {
+  claim out.reading() == (old out).reading().plus("STATUS", faithful.status(is_cancelled))
+
+  if is_cancelled {
+    out.add(property.plain("STATUS", values.exact_text("CANCELLED")))
+  }
 }
 
 fn write_rule(edit out: Lines, entry: Entry) {

@@ -31,6 +31,7 @@ pub data Event {
   length: Duration,
   title: Text,
   location: Text,
+  is_cancelled: Bool,
 }
 
 pub spec fn Event.is_valid(self) -> Bool {
@@ -46,7 +47,10 @@ pub spec fn Event.is_valid(self) -> Bool {
 // Returns the series' own event, and then one for each move.
 pub fn Entry.events(self) -> List<Event> {
   claim result.size == 1 + @series.moves.size and every event in result { event.uid == @uid }
-  claim every event in result { event.is_valid() }
+  claim every event in result {
+    event.is_valid() and event.is_cancelled == @series.is_cancelled
+  }
+
   claim result[0].replaces is none and @recurrence.rule_gives(result[0].start)
   claim result[0].start == @recurrence.first() and result[0].length == @series.length
   claim result[0].title == @series.title and result[0].location == @series.location
@@ -74,6 +78,7 @@ pub fn Entry.events(self) -> List<Event> {
     length: @series.length,
     title: @series.title,
     location: @series.location,
+    is_cancelled: @series.is_cancelled,
   }
 
   moved = @series.moves.map(move => Event {
@@ -83,6 +88,7 @@ pub fn Entry.events(self) -> List<Event> {
     length: move.length else whole.length,
     title: move.title else whole.title,
     location: move.location else whole.location,
+    is_cancelled: whole.is_cancelled,
   })
 
   [whole] + moved

@@ -42,6 +42,7 @@ pub spec fn belongs_to(event: Component, uid: [u8], series: Series) -> Bool {
 pub spec fn is_whole(event: Component, series: Series) -> Bool {
   opaque
   event.recurrence_id == []
+    and event.status == status(series.is_cancelled)
     and has_details(event, series.length, series.title, series.location)
     and TimeZone.named(series.time_zone) is some(clocks)
     and has_sessions(event, clocks, series.starts)
@@ -91,6 +92,7 @@ pub spec fn is_move(event: Component, move: Move, series: Series) -> Bool {
   event.recurrence_id == [time_value(series.time_zone, move.from)]
     and event.dtstart == [time_value(series.time_zone, move.to)]
     and happens_once(event)
+    and event.status == status(series.is_cancelled)
     and has_details(
       event,
       move.length else series.length,
@@ -108,6 +110,10 @@ pub spec fn has_details(event: Component, length: Duration, title: Str, location
   event.duration == [:seconds(length.seconds())]
     and event.summary == unless_empty(title)
     and event.location == unless_empty(location)
+}
+
+pub spec fn status(is_cancelled: Bool) -> List<Value> {
+  if is_cancelled { [:text("CANCELLED")] } else { [] }
 }
 
 pub spec fn unless_empty(text: Str) -> List<Value> {

@@ -13,6 +13,7 @@ pub spec data Component {
   rrule: List<Value> = [],
   rdate: List<Value> = [],
   exdate: List<Value> = [],
+  status: List<Value> = [],
   summary: List<Value> = [],
   location: List<Value> = [],
   description: List<Value> = [],
@@ -34,6 +35,7 @@ pub spec fn Component.plus(self, name: [u8], values: [Value]) -> Component {
   if name == "RRULE" { return Component { ..self, rrule: @rrule + values } }
   if name == "RDATE" { return Component { ..self, rdate: @rdate + values } }
   if name == "EXDATE" { return Component { ..self, exdate: @exdate + values } }
+  if name == "STATUS" { return Component { ..self, status: @status + values } }
   if name == "SUMMARY" { return Component { ..self, summary: @summary + values } }
   if name == "LOCATION" { return Component { ..self, location: @location + values } }
   if name == "DESCRIPTION" {

@@ -40,6 +40,9 @@ pub data Series {
   // Whoever gets the file can read these, so give each customer a file that lists only them.
   attendees: List<Person> = [],
 
+  // The original starts of the sessions that are cancelled, which stay in `starts`.
+  cancelled: List<LocalTime> = [],
+
   // Cancels the series as a whole, with all of its sessions.
   is_cancelled: Bool = false,
 }
@@ -78,6 +81,7 @@ pub type Problem =
   | bad_email(Text)
   | no_session_to_move(LocalTime)
   | moved_twice(LocalTime)
+  | no_session_to_cancel(LocalTime)
 
 // Returns the text of an .ics file. Each series gets the identifier "ID@DOMAIN", so pass a domain
 // that you own, and always the same one. The same input always gives the same text.
@@ -117,6 +121,7 @@ Problem is Shown {
       :bad_email(email) => "\"{email}\" isn't an e-mail address"
       :no_session_to_move(from) => "no session starts at {from}, so it can't be moved"
       :moved_twice(from) => "the session at {from} is moved twice"
+      :no_session_to_cancel(start) => "no session starts at {start}, so it can't be cancelled"
     }
   }
 }

@@ -294,6 +294,48 @@ test "a move needs a session of its own, and a time and text that can be written
 
 const january = "2027-01-05T18:00 2027-01-12T18:00 2027-01-19T18:00 2027-01-26T18:00"
 
+test "a cancelled session counts for the pattern, and has one event even if it's moved" {
+  series = Series {
+    ..pottery(january),
+    moves: [move("2027-01-19T18:00", "2027-01-20T19:00")],
+    cancelled: "2027-01-05T18:00 2027-01-19T18:00 2027-01-19T18:00".words().map(at),
+  }
+
+  expect lines_of(file(series), "UID DTSTART RRULE RDATE EXDATE REC STATUS") == [
+    "UID:pottery@example.com",
+    "DTSTART;TZID=Europe/Berlin:20270105T180000",
+    "RRULE:FREQ=WEEKLY;BYDAY=TU;COUNT=4",
+    "UID:pottery@example.com",
+    "DTSTART;TZID=Europe/Berlin:20270120T190000",
+    "RECURRENCE-ID;TZID=Europe/Berlin:20270119T180000",
+    "STATUS:CANCELLED",
+    "UID:pottery@example.com",
+    "DTSTART;TZID=Europe/Berlin:20270105T180000",
+    "RECURRENCE-ID;TZID=Europe/Berlin:20270105T180000",
+    "STATUS:CANCELLED",
+  ]
+}
+
+test "a lone session that's cancelled, even twice, has one event and a rule for it to refer to" {
+  start = at("2027-01-05T18:00")
+  series = Series { ..pottery("{start}"), cancelled: [start, start] }
+  expect lines_of(file(series), "RRULE REC")
+    == ["RRULE:FREQ=DAILY;COUNT=1", "RECURRENCE-ID;TZID=Europe/Berlin:20270105T180000"]
+}
+
+test "only an original start can be cancelled" {
+  start = at(each("2027-01-06T18:00", "2027-01-20T19:00"))
+  moves = [move("2027-01-19T18:00", "2027-01-20T19:00")]
+  bad = BadSeries { id: "pottery", problem: :no_session_to_cancel(start) }
+  expect file(Series { ..pottery(january), moves, cancelled: [start] }) fails BadSeries {
+    id: "pottery",
+    ..,
+  }
+
+  expect problem_with(Series { ..pottery(january), moves, cancelled: [start] }) == bad.problem
+  expect "{bad}" == "series \"pottery\": no session starts at {start}, so it can't be cancelled"
+}
+
 test "a series that's cancelled as a whole has that status on every event, and nothing else new" {
   series = Series { ..pottery(january), moves: [move("2027-01-19T18:00", "2027-01-20T19:00")] }
   text = file(Series { ..series, is_cancelled: true })

@@ -66,9 +66,9 @@ pub fn is_key(text: Str) -> Bool {
     or text.contains("\u{2029}"))
 }
 
-// Checks that each move has a session of its own to replace.
-pub fn check_moves(series: Series) {
-  claim succeeds == valid.moves_are_sound(series)
+// Checks that each move has a session of its own to replace, and that each cancellation has one.
+pub fn check_overrides(series: Series) {
+  claim succeeds == (valid.moves_are_sound(series) and valid.cancels_only_starts(series))
 
   starts = Set.of(series.starts)
   var moved = Set<LocalTime>()
@@ -80,6 +80,10 @@ pub fn check_moves(series: Series) {
     if not starts.has(move.from) { fail Problem.no_session_to_move(move.from) }
     if moved.has(move.from) { fail Problem.moved_twice(move.from) }
     moved.add(move.from)
+  }
+
+  for start in series.cancelled {
+    if not starts.has(start) { fail Problem.no_session_to_cancel(start) }
   }
 }
 

@@ -5,6 +5,7 @@ import ./checks { Span }
 import ./entry { Entry, Event, is_in_whole_seconds }
 import ./faithful
 import ./lines { Lines }
+import ./overrides
 import ./property { person_value, time_value }
 import ./reader/events { Component, events_in }
 import ./reader/field { Value }
@@ -37,7 +38,7 @@ pub fn text(entries: [Entry]) -> Text {
 
 pub spec fn are_entries(found: [Component], entries: [Entry]) -> Bool {
   entry = entries.last() else return found.size == 0
-  at = found.size - 1 - entry.series.moves.size
+  at = found.size - 1 - faithful.overrides(entry.series).size
   at >= 0
     and are_entries(found[..at], entries[..entries.size - 1])
     and faithful.is_series(found[at..], entry.uid.bytes, entry.series)
@@ -94,7 +95,7 @@ spec fn says(found: Component, entry: Entry, event: Event) -> Bool {
     }
 }
 
-// A moved session inherits nothing from its series, so every event is written in full.
+// An override inherits nothing from its series, so every event is written in full.
 fn write_event(edit out: Lines, entry: Entry, event: Event) {
   proved require event.is_valid()
   proved require event.replaces is not none or event.start == entry.recurrence.first()
@@ -166,9 +167,9 @@ fn write_rule(edit out: Lines, entry: Entry) {
   recurrence = entry.recurrence
   rule_starts = recurrence.rule_starts()
 
-  // Some apps only look for added dates and moves on an event that has a rule, so those get one
+  // Some apps only look for added dates and overrides on an event that has a rule, so those get one
   // even if it gives a single day.
-  if rule_starts.size == 1 and recurrence.added.is_empty() and entry.series.moves.is_empty() {
+  if rule_starts.size == 1 and recurrence.added.is_empty() and not overrides.has_any(entry.series) {
     return
   }
 

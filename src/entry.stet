@@ -2,6 +2,8 @@
 import zone { LocalTime }
 import ../calendar_file { BadDomain, BadSeries, Problem, Series }
 import ./checks { Span }
+import ./faithful
+import ./overrides
 import ./recurrence { Recurrence }
 import ./search
 import ./time_zone { TimeZone }
@@ -21,6 +23,7 @@ pub type Entry {
   claim identical(TimeZone.named(@series.time_zone), some(@clocks))
     and @clocks.name == @series.time_zone
   claim valid.has_valid_fields(@series, @clocks) and valid.moves_are_sound(@series)
+  claim valid.cancels_only_starts(@series)
   claim @span.covers_series(@series, @clocks)
 
 // One VEVENT. It's the whole series, unless it `replaces` one session.
@@ -44,25 +47,26 @@ pub spec fn Event.is_valid(self) -> Bool {
     and (@replaces else @start).time.ms == 0
 }
 
-// Returns the series' own event, and then one for each move.
+// Returns the series' own event, and then one for each session that's moved or cancelled.
 pub fn Entry.events(self) -> List<Event> {
-  claim result.size == 1 + @series.moves.size and every event in result { event.uid == @uid }
-  claim every event in result {
-    event.is_valid() and event.is_cancelled == @series.is_cancelled
-  }
+  spec moves = faithful.overrides(@series)
 
+  claim result.size == 1 + moves.size and every event in result { event.uid == @uid }
+  claim every event in result { event.is_valid() }
   claim result[0].replaces is none and @recurrence.rule_gives(result[0].start)
   claim result[0].start == @recurrence.first() and result[0].length == @series.length
   claim result[0].title == @series.title and result[0].location == @series.location
-  claim every at, move in @series.moves {
+  claim result[0].is_cancelled == @series.is_cancelled
+  claim every at, move in moves {
     result[at + 1].replaces == move.from
       and result[at + 1].start == move.to
       and result[at + 1].length == (move.length else @series.length)
       and result[at + 1].title == (move.title else @series.title)
       and result[at + 1].location == (move.location else @series.location)
+      and result[at + 1].is_cancelled == (@series.is_cancelled or @series.cancelled.has(move.from))
   }
 
-  // An app would show a move as an extra session if it found nothing for it to replace.
+  // An app would show an override as an extra session if it found nothing for it to replace.
   claim every at, event in result {
     if event.replaces is some(original) {
       @recurrence.yields(original)
@@ -81,17 +85,18 @@ pub fn Entry.events(self) -> List<Event> {
     is_cancelled: @series.is_cancelled,
   }
 
-  moved = @series.moves.map(move => Event {
+  cancelled = Set.of(@series.cancelled)
+  sessions = overrides.of(@series).map(move => Event {
     uid: @uid,
     replaces: move.from,
     start: move.to,
     length: move.length else whole.length,
     title: move.title else whole.title,
     location: move.location else whole.location,
-    is_cancelled: whole.is_cancelled,
+    is_cancelled: whole.is_cancelled or cancelled.has(move.from),
   })
 
-  [whole] + moved
+  [whole] + sessions
 }
 
 pub proof fn is_in_whole_seconds(entry: Entry) {
@@ -153,7 +158,7 @@ fn entry_for(uid: Str, series: Series) -> Entry {
 
   clocks = TimeZone.named(series.time_zone) else fail Problem.unknown_time_zone(series.time_zone)
   span = checks.series_span(series, clocks)
-  checks.check_moves(series)
+  checks.check_overrides(series)
 
   starts = in_order(series.starts)
 

@@ -8,10 +8,10 @@ import ./reader/sessions
 import ./time_zone { TimeZone }
 import ./values
 
-// Each series has its own event and then one for each move, and there are no other events.
+// Each series has its own event and then one for each override, and there are no other events.
 pub spec fn are_events_of(found: [Component], domain: Str, all_series: [Series]) -> Bool {
   series = all_series.last() else return found.size == 0
-  at = found.size - 1 - series.moves.size
+  at = found.size - 1 - overrides(series).size
   at >= 0
     and are_events_of(found[..at], domain, all_series[..all_series.size - 1])
     and is_series(found[at..], series.id.bytes + "@" + domain.bytes, series)
@@ -19,13 +19,28 @@ pub spec fn are_events_of(found: [Component], domain: Str, all_series: [Series])
 
 pub spec fn is_series(found: [Component], uid: [u8], series: Series) -> Bool {
   opaque
-  found.size == 1 + series.moves.size
+  found.size == 1 + overrides(series).size
     and (every event in found { belongs_to(event, uid, series) })
     and is_whole(found[0], series)
-    and every at, move in series.moves { is_move(found[1 + at], move, series) }
+    and every at, move in overrides(series) { is_move(found[1 + at], move, series) }
 }
 
-// What a series and its moved sessions all have in common.
+// Each session that's moved or cancelled has one event. If it isn't moved, that's at its own start.
+pub spec fn overrides(series: Series) -> List<Move> {
+  with_events_for(series.moves, series.cancelled)
+}
+
+pub spec fn with_events_for(moves: [Move], starts: [LocalTime]) -> List<Move> {
+  last = starts.last() else return moves
+  before = with_events_for(moves, starts[..starts.size - 1])
+  if before.any(move => move.from == last) {
+    before
+  } else {
+    before + [Move { from: last, to: last }]
+  }
+}
+
+// What a series and its overrides all have in common.
 pub spec fn belongs_to(event: Component, uid: [u8], series: Series) -> Bool {
   opaque
   organizers = if series.organizer is some(organizer) { [person_value(organizer)] } else { [] }
@@ -92,7 +107,7 @@ pub spec fn is_move(event: Component, move: Move, series: Series) -> Bool {
   event.recurrence_id == [time_value(series.time_zone, move.from)]
     and event.dtstart == [time_value(series.time_zone, move.to)]
     and happens_once(event)
-    and event.status == status(series.is_cancelled)
+    and event.status == status(series.is_cancelled or series.cancelled.has(move.from))
     and has_details(
       event,
       move.length else series.length,

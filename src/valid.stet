@@ -27,6 +27,7 @@ pub spec fn is_series(series: Series) -> Bool {
   TimeZone.named(series.time_zone) is some(clocks)
     and has_valid_fields(series, clocks)
     and moves_are_sound(series)
+    and cancels_only_starts(series)
 }
 
 pub spec fn has_valid_fields(series: Series, clocks: TimeZone) -> Bool {
@@ -49,6 +50,10 @@ pub spec fn moves_are_sound(series: Series) -> Bool {
     series.starts.has(move.from)
       and every earlier in 0..at { series.moves[earlier].from != move.from }
   }
+}
+
+pub spec fn cancels_only_starts(series: Series) -> Bool {
+  every start in series.cancelled { series.starts.has(start) }
 }
 
 pub spec fn is_move(move: Move, usual_length: Duration, clocks: TimeZone) -> Bool {

@@ -99,6 +99,7 @@ def make_series(rng, number, year=2011):
     starts = {existing(start, zone) for start in planned if rng.random() >= dropped}
     starts |= {nearby() for _ in range(rng.randint(0 if starts else 1, 2))}
     moved = rng.sample(sorted(starts), min(len(starts), rng.randint(0, 2)))
+    cancelled = rng.choices(moved + rng.choices(sorted(starts), k=2), k=rng.choice([0, 0, 1, 4]))
     crosses_gap = any(existing(start, zone) != start for start in planned)
     series = {
         "id": f"{number} {make_word(rng)}",
@@ -119,6 +120,8 @@ def make_series(rng, number, year=2011):
         } for start in moved],
         "organizer": rng.choice([None, make_person(rng)]),
         "attendees": [make_person(rng) for _ in range(rng.randint(0, 3))],
+        "cancelled": [start.isoformat() for start in cancelled],
+        "is_cancelled": rng.random() < 0.1,
     }
     return series, None if crosses_gap else len(starts ^ set(planned))
 
@@ -127,7 +130,8 @@ def make_large_series(rng):
     """Returns a very long regular series, and a long one with no pattern, which is the slow kind."""
     def series(name, days):
         starts = [(datetime(2027, 1, 1, 18) + timedelta(days=day)).isoformat() for day in days]
-        return {**make_series(rng, name)[0], "time_zone": "UTC", "starts": starts, "moves": []}
+        return {**make_series(rng, name)[0], "time_zone": "UTC", "starts": starts, "moves": [],
+                "cancelled": starts[::10]}
 
     return [(series("regular", [day for day in range(100_000) if day % 100 != 50]), 1000),
             (series("irregular", rng.sample(range(6000), 2000)), 1999)]
@@ -202,13 +206,18 @@ def check(series, most_exceptions, clocks, events):
     if clocks.theirs:
         assert {instant(start, clocks.theirs) for start in excluded}.isdisjoint(shown)
 
-    assert not whole.all("RECURRENCE-ID") and len(overrides) == len(series["moves"])
+    moves, cancelled = {move["from"]: move for move in series["moves"]}, set(series["cancelled"])
+    for start in series["cancelled"]:
+        moves.setdefault(start, {"from": start, "to": start})
+
+    assert not whole.all("RECURRENCE-ID") and len(overrides) == len(moves)
     check_details(whole, series, shown, clocks)
-    for event, move in zip(overrides, series["moves"]):
+    for event, move in zip(overrides, moves.values()):
         assert not any(event.all(name) for name in ["RRULE", "RDATE", "EXDATE"])
         times = clocks.instants(clocks.times(event, "RECURRENCE-ID") + clocks.times(event, "DTSTART"))
         assert times == [supplied(move["from"]), supplied(move["to"])]
         changes = {key: value for key, value in move.items() if value is not None}
+        changes["is_cancelled"] = series["is_cancelled"] or move["from"] in cancelled
         check_details(event, {**series, **changes}, times[1:], clocks)
 
 
@@ -223,6 +232,8 @@ def check_details(event, expected, starts, clocks):
 
     assert ical.utc_time(event.one("DTSTAMP").value).timestamp() == expected["updated"]
     assert event.one("SEQUENCE").value == str(expected["revision"])
+    statuses = [found.value for found in event.all("STATUS")]
+    assert statuses == (["CANCELLED"] if expected["is_cancelled"] else [])
     for name, key in [("SUMMARY", "title"), ("LOCATION", "location"), ("DESCRIPTION", "description")]:
         texts = [ical.text(found.value) for found in event.all(name)]
         assert texts == ([with_line_feeds(expected[key])] if expected[key] else [])

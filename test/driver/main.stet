@@ -22,6 +22,8 @@ data SeriesInput {
   moves: List<MoveInput>,
   organizer: (Text, Text)?,
   attendees: List<(Text, Text)>,
+  cancelled: List<Text>,
+  is_cancelled: Bool,
 }
 
 data MoveInput { from: Text, to: Text, length: Int?, title: Text?, location: Text? }
@@ -44,6 +46,8 @@ fn series(input: SeriesInput) -> Series {
     moves: input.moves.map(move),
     organizer: input.organizer.map(((email, name)) => Person { email, name }),
     attendees: input.attendees.map(((email, name)) => Person { email, name }),
+    cancelled: input.cancelled.map(start => local(start)),
+    is_cancelled: input.is_cancelled,
   }
 }
 

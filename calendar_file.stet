@@ -11,6 +11,7 @@ import ./src/entry
 import ./src/faithful
 import ./src/reader/events { events_in }
 import ./src/reader/folding { is_folded }
+import ./src/updating
 import ./src/valid
 
 // A class or other event, with all of its sessions.
@@ -27,10 +28,10 @@ pub data Series {
   starts: List<LocalTime>,
   length: Duration,
 
-  // When the series last changed.
+  // When the series last changed. `update` sets this and `revision`, unless the series is new.
   updated: Moment,
 
-  // Raise this whenever a time changes, since apps may ignore an update that doesn't.
+  // Apps may ignore a change unless this is higher than before.
   revision: Revision = 0,
   location: Text = "",
   description: Text = "",
@@ -65,7 +66,7 @@ pub type Revision = Int where 0 <= it <= 2_147_483_647
 // The domain was empty, or had an @, a space, a line break or a control character.
 pub data BadDomain {}
 
-// The series with this id can't be written as it is.
+// The series with this id can't be written or updated as it is.
 pub data BadSeries { id: Text, problem: Problem }
 
 pub type Problem =
@@ -82,6 +83,7 @@ pub type Problem =
   | no_session_to_move(LocalTime)
   | moved_twice(LocalTime)
   | no_session_to_cancel(LocalTime)
+  | revision_at_limit
 
 // Returns the text of an .ics file. Each series gets the identifier "ID@DOMAIN", so pass a domain
 // that you own, and always the same one. The same input always gives the same text.
@@ -96,6 +98,16 @@ pub fn write(domain: Str, all_series: [Series]) -> Text fails BadDomain | BadSer
   text = document.text(entries)
   proof document.are_the_series(events_in(text.bytes), entries, domain, all_series)
   text
+}
+
+// Returns the list to write, and to keep for next time. `earlier` is the list that was last
+// written, and `now` is the time of the update. Series are matched by id. Today's come first, in
+// order, and then the missing ones.
+//
+// A series whose events change gets the earlier revision plus one, and `now` as its `updated`. Any
+// other is returned as `earlier` has it.
+pub fn update(earlier: [Series], today: [Series], now: Moment) -> List<Series> fails BadSeries {
+  updating.all(earlier, today, now)
 }
 
 BadDomain is Shown {
@@ -122,6 +134,7 @@ Problem is Shown {
       :no_session_to_move(from) => "no session starts at {from}, so it can't be moved"
       :moved_twice(from) => "the session at {from} is moved twice"
       :no_session_to_cancel(start) => "no session starts at {start}, so it can't be cancelled"
+      :revision_at_limit => "it has changed, but its revision can't go any higher"
     }
   }
 }

@@ -1,28 +1,6 @@
 import time { Date }
 import tzdata
-import ./src/helpers { at, day }
-
-fn pottery(starts: Str = "2027-01-05T18:00 2027-01-12T18:00") -> Series {
-  Series {
-    id: "pottery",
-    title: "Pottery",
-    time_zone: "Europe/Berlin",
-    starts: starts.words().map(at),
-    length: 90m,
-    updated: Moment.from_seconds(1_798_761_600),
-  }
-}
-
-fn file(series: Series) -> Text { write("example.com", [series]) }
-
-// Returns the unfolded lines that begin in any of these ways, after the time zones.
-fn lines_of(text: Str, prefixes: Str) -> List<Text> {
-  (_, events) = text.cut_text("BEGIN:VEVENT")
-  unfolded = (events else panic("no event")).replace("\r\n ", "")
-  unfolded.lines()
-    .filter(line => prefixes.words().any(prefix => line.starts_with(prefix)))
-    .map(line => "{line}")
-}
+import ./src/helpers { at, day, file, january, lines_of, move, pottery }
 
 fn problem_with(series: Series) -> Problem? {
   _ = file(series) catch BadSeries(bad) { return bad.problem }
@@ -223,8 +201,6 @@ test "a skipped time isn't excluded if that could remove a real session" {
   ]
 }
 
-fn move(from: Str, to: Str) -> Move { Move { from: at(from), to: at(to) } }
-
 test "a moved session keeps the identifier and names its original start" {
   moves = [move("2027-01-12T18:00", "2027-01-14T19:00")]
   text = file(Series { ..pottery(), location: "Studio", description: "Clay", moves })
@@ -291,8 +267,6 @@ test "a move needs a session of its own, and a time and text that can be written
   expect problem_with_moves([Move { ..move(first, other), title: "\0" }]) == :control_character
   expect problem_with_moves([Move { ..move(first, other), location: "\0" }]) == :control_character
 }
-
-const january = "2027-01-05T18:00 2027-01-12T18:00 2027-01-19T18:00 2027-01-26T18:00"
 
 test "a cancelled session counts for the pattern, and has one event even if it's moved" {
   series = Series {

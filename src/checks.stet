@@ -24,8 +24,21 @@ pub spec fn Span.covers_series(self, series: Series, clocks: TimeZone) -> Bool {
     and every move in series.moves { @covers(move.to, move.length else series.length, clocks) }
 }
 
-// Checks a series, and returns the span of all of its sessions.
-pub fn series_span(series: Series, clocks: TimeZone) -> Span {
+// Checks a series, and returns its zone and the span of all of its sessions.
+pub fn check_series(series: Series) -> (TimeZone, Span) {
+  claim succeeds == valid.is_series(series)
+  claim if succeeds {
+    identical(TimeZone.named(series.time_zone), some(result.0))
+      and result.1.covers_series(series, result.0)
+  }
+
+  clocks = TimeZone.named(series.time_zone) else fail Problem.unknown_time_zone(series.time_zone)
+  span = series_span(series, clocks)
+  check_overrides(series)
+  (clocks, span)
+}
+
+fn series_span(series: Series, clocks: TimeZone) -> Span {
   claim succeeds == valid.has_valid_fields(series, clocks)
   claim if succeeds { result.covers_series(series, clocks) }
 
@@ -67,7 +80,7 @@ pub fn is_key(text: Str) -> Bool {
 }
 
 // Checks that each move has a session of its own to replace, and that each cancellation has one.
-pub fn check_overrides(series: Series) {
+fn check_overrides(series: Series) {
   claim succeeds == (valid.moves_are_sound(series) and valid.cancels_only_starts(series))
 
   starts = Set.of(series.starts)

@@ -1,6 +1,33 @@
 import time { Date, DayNumber }
 import zone { LocalTime }
+import ../calendar_file { Move, Series }
 
 pub fn day(date: Str) -> DayNumber { (Date.parse(date) else panic("not a date")).day_number() }
 
 pub fn at(text: Str) -> LocalTime { LocalTime.read(text) else panic("not a local time") }
+
+pub const january = "2027-01-05T18:00 2027-01-12T18:00 2027-01-19T18:00 2027-01-26T18:00"
+
+pub fn pottery(starts: Str = "2027-01-05T18:00 2027-01-12T18:00") -> Series {
+  Series {
+    id: "pottery",
+    title: "Pottery",
+    time_zone: "Europe/Berlin",
+    starts: starts.words().map(at),
+    length: 90m,
+    updated: Moment.from_seconds(1_798_761_600),
+  }
+}
+
+pub fn move(from: Str, to: Str) -> Move { Move { from: at(from), to: at(to) } }
+
+pub fn file(series: Series) -> Text { calendar_file.write("example.com", [series]) }
+
+// Returns the unfolded lines that begin in any of these ways, after the time zones.
+pub fn lines_of(text: Str, prefixes: Str) -> List<Text> {
+  (_, events) = text.cut_text("BEGIN:VEVENT")
+  unfolded = (events else panic("no event")).replace("\r\n ", "")
+  unfolded.lines()
+    .filter(line => prefixes.words().any(prefix => line.starts_with(prefix)))
+    .map(line => "{line}")
+}

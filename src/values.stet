@@ -147,7 +147,7 @@ pub fn offset(seconds: zone.OffsetSeconds) -> Text {
 }
 
 // RFC 5545 allows Unicode's other line breaks as they are, but some readers end a line at them.
-fn with_line_feeds(value: Str) -> Text {
+pub fn with_line_feeds(value: Str) -> Text {
   claim not result.bytes.has('\r')
   claim result.bytes == as_delivered(value.bytes)
   claim if valid.is_text(value.bytes) { valid.is_text(result.bytes) }

@@ -1,0 +1,50 @@
+// Works out the list to write from the one that was last written and today's.
+import ../calendar_file { BadSeries, Problem, Revision, Series }
+import ./checks
+import ./content
+
+pub fn all(earlier: [Series], today: [Series], now: Moment) -> List<Series> {
+  earlier_places = checked_places(earlier)
+  todays_places = checked_places(today)
+
+  var updated = List<Series>()
+  for series in today {
+    updated.push(match earlier_places.get(series.id) {
+      some(at) => revised(earlier[at], series, now) catch problem {
+        fail BadSeries { id: series.id, problem }
+      }
+      none => series
+    })
+  }
+
+  for series in earlier {
+    if not todays_places.has(series.id) { updated.push(series) }
+  }
+
+  updated
+}
+
+// Refuses a list that writing would refuse, and returns where each id is in it.
+fn checked_places(all_series: [Series]) -> Map<Text, Int> {
+  var places = Map<Text, Int>()
+  for at, series in all_series {
+    if places.has(series.id) { fail BadSeries { id: series.id, problem: :duplicate_id } }
+    _ = checks.check_series(series) catch problem { fail BadSeries { id: series.id, problem } }
+    places[series.id] = at
+  }
+
+  places
+}
+
+// Gives `next` its revision. If nothing has changed this returns `earlier`, since `next` might list
+// its moves in another order, and so be written as other bytes.
+fn revised(earlier: Series, take next: Series, now: Moment) -> Series {
+  if content.is_same(earlier, next) { return earlier }
+
+  next.revision = Revision.of(earlier.revision + 1) else fail Problem.revision_at_limit
+  next.updated = now
+
+  // A kept list that can't be written would stop every later update.
+  _ = checks.check_series(next)
+  next
+}

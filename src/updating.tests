@@ -1,0 +1,164 @@
+import ../calendar_file { Move, Person, update, write }
+import ./helpers { at, file, january, lines_of, move, pottery }
+
+fn utc(text: Str) -> Moment {
+  local = at(text)
+  local.date.at(local.time)
+}
+
+fn new_year() -> Moment { utc("2027-01-01T12:00") }
+
+fn updated(earlier: Series, today: Series) -> Series {
+  [series] = update([earlier], [today], new_year()) else panic("one series in, one out")
+  series
+}
+
+fn refusal(earlier: [Series], today: [Series], now: Moment) -> BadSeries? {
+  _ = update(earlier, today, now) catch bad { return bad }
+  none
+}
+
+fn of_pottery(problem: Problem) -> BadSeries { BadSeries { id: "pottery", problem } }
+
+fn with_two_moves() -> Series {
+  Series {
+    ..pottery(january),
+    revision: 3,
+    moves: [
+      move("2027-01-12T18:00", "2027-01-13T18:00"),
+      move("2027-01-19T18:00", "2027-01-20T19:00"),
+    ],
+  }
+}
+
+test "a series keeps its bytes in any order, and a change raises the revision of every event" {
+  earlier = with_two_moves()
+  today = Series {
+    ..earlier,
+    starts: earlier.starts.reversed() + [earlier.starts[1]],
+    moves: earlier.moves.reversed(),
+    revision: 9,
+    updated: utc("2026-06-01T00:00"),
+  }
+
+  expect file(updated(earlier, today)) == file(earlier)
+
+  stamps: List<Text> = ["DTSTAMP:20270101T120000Z", "SEQUENCE:4"]
+  expect lines_of(file(updated(earlier, Series { ..today, title: "Pottery II" })), "DTSTAMP SEQ")
+    == stamps + stamps + stamps
+}
+
+// Every field is filled in, and each text has a line break.
+fn in_full() -> Series {
+  Series {
+    ..pottery(january),
+    title: "Pottery\nI",
+    location: "Mill\nLane",
+    description: "Bring\nclay",
+    organizer: Person { email: "mill@example.com", name: "The\nMill" },
+    attendees: [
+      Person { email: "ann@example.org", name: "Ann\nLee" },
+      Person { email: "bo@example.org" },
+    ],
+    moves: [move("2027-01-12T18:00", "2027-01-13T18:00")],
+    cancelled: [at("2027-01-19T18:00"), at("2027-01-26T18:00")],
+  }
+}
+
+test "another way to say the same isn't a change" {
+  earlier = in_full()
+  moved = earlier.moves[0]
+  today = each(
+    Series {
+      ..earlier,
+      title: "Pottery\r\nI",
+      location: "Mill\rLane",
+      description: "Bring\u{85}clay",
+    },
+    Series { ..earlier, organizer: Person { email: "mill@example.com", name: "The\u{2028}Mill" } },
+    Series {
+      ..earlier,
+      attendees: earlier.attendees.map(who => Person { ..who, name: who.name.replace("\n", "\r") }),
+    },
+    Series {
+      ..earlier,
+      moves: [Move { ..moved, length: 90m, title: "Pottery\rI", location: "Mill\rLane" }],
+    },
+    Series { ..earlier, moves: [move("2027-01-26T18:00", "2027-01-26T18:00"), moved] },
+    Series { ..earlier, cancelled: earlier.cancelled.reversed() + earlier.cancelled },
+  )
+
+  expect updated(earlier, today) == earlier
+}
+
+test "cancelling a moved session of a series that's cancelled as a whole isn't a change" {
+  earlier = Series { ..with_two_moves(), is_cancelled: true }
+  expect updated(earlier, Series { ..earlier, cancelled: [at("2027-01-12T18:00")] }) == earlier
+}
+
+test "a change to anything that's written raises the revision" {
+  earlier = in_full()
+  moved = earlier.moves[0]
+  today = each(
+    Series { ..earlier, title: "Clay" },
+    Series { ..earlier, location: "" },
+    Series { ..earlier, description: "" },
+    Series { ..earlier, length: 2h },
+    Series { ..earlier, starts: earlier.starts[1..] },
+    Series { ..earlier, starts: earlier.starts + [at("2027-02-02T18:00")] },
+    Series { ..earlier, organizer: none },
+    Series { ..earlier, organizer: Person { email: "mill@example.com" } },
+    Series { ..earlier, organizer: Person { email: "kiln@example.com", name: "The\nMill" } },
+    Series { ..earlier, attendees: earlier.attendees[..1] },
+    Series { ..earlier, attendees: earlier.attendees.reversed() },
+    Series { ..earlier, moves: [Move { ..moved, to: at("2027-01-13T19:00") }] },
+    Series { ..earlier, moves: [Move { ..moved, length: 2h }] },
+    Series { ..earlier, moves: [Move { ..moved, title: "" }] },
+    Series { ..earlier, moves: [Move { ..moved, location: "" }] },
+    Series { ..earlier, moves: [moved, move("2027-01-05T18:00", "2027-01-05T18:00")] },
+    Series { ..earlier, cancelled: earlier.cancelled + [moved.from] },
+    Series { ..earlier, is_cancelled: true },
+  )
+
+  expect updated(earlier, today) == Series { ..today, revision: 1, updated: new_year() }
+}
+
+test "today's series come first and a new one is as supplied, and then come the missing ones" {
+  earlier = "a b c d".words().map(id => Series { ..pottery(), id })
+  new = Series { ..with_two_moves(), id: "new" }
+  expect update(earlier, [earlier[2], new, earlier[0]], utc("2028-01-01T00:00"))
+    == [earlier[2], new, earlier[0], earlier[1], earlier[3]]
+}
+
+test "a series at the last revision can't change" {
+  last = Series { ..pottery(january), revision: 2_147_483_647 }
+  renamed = Series { ..last, title: "Clay" }
+  expect updated(last, pottery(january)) == last
+  expect refusal([last], [renamed], new_year()) == of_pottery(:revision_at_limit)
+  expect updated(Series { ..last, revision: 2_147_483_646 }, renamed).revision == last.revision
+}
+
+test "an update refuses what writing refuses, in either list" {
+  yoga = Series { ..pottery(), id: "yoga" }
+  (list, problem): (List<Series>, Problem) = each(
+    ([pottery(), yoga, pottery()], :duplicate_id),
+    ([yoga, pottery("")], :no_sessions),
+    ([Series { ..pottery(), time_zone: "Berlin" }], :unknown_time_zone("Berlin")),
+    ([Series { ..pottery(), updated: utc("0000-01-01T00:00") }], :out_of_range),
+    (
+      [Series { ..pottery(), cancelled: [at("2027-01-06T18:00")] }],
+      :no_session_to_cancel(at("2027-01-06T18:00")),
+    ),
+  )
+
+  other = each([yoga], [pottery()])
+  expect write("example.com", list) fails BadSeries { id: "pottery", .. }
+  expect refusal(list, other, new_year()) == of_pottery(problem)
+  expect refusal(other, list, new_year()) == of_pottery(problem)
+}
+
+test "a series can't be given a time of change that can't be written" {
+  too_early = utc("0000-12-31T23:59")
+  expect refusal([pottery()], [pottery()], too_early) is none
+  expect refusal([pottery()], [pottery(january)], too_early) == of_pottery(:out_of_range)
+}

@@ -84,6 +84,7 @@ pub type Problem =
   | moved_twice(LocalTime)
   | no_session_to_cancel(LocalTime)
   | revision_at_limit
+  | time_zone_changed
 
 // Returns the text of an .ics file. Each series gets the identifier "ID@DOMAIN", so pass a domain
 // that you own, and always the same one. The same input always gives the same text.
@@ -103,6 +104,9 @@ pub fn write(domain: Str, all_series: [Series]) -> Text fails BadDomain | BadSer
 // Returns the list to write, and to keep for next time. `earlier` is the list that was last
 // written, and `now` is the time of the update. Series are matched by id. Today's come first, in
 // order, and then the missing ones.
+//
+// An app may never delete an event, so a session that was ever moved or cancelled keeps its own.
+// The result has it as a move to its original start, or as cancelled if `today` no longer lists it.
 //
 // A series whose events change gets the earlier revision plus one, and `now` as its `updated`. Any
 // other is returned as `earlier` has it.
@@ -135,6 +139,7 @@ Problem is Shown {
       :moved_twice(from) => "the session at {from} is moved twice"
       :no_session_to_cancel(start) => "no session starts at {start}, so it can't be cancelled"
       :revision_at_limit => "it has changed, but its revision can't go any higher"
+      :time_zone_changed => "its time zone can't change once a session has been moved or cancelled"
     }
   }
 }

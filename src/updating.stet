@@ -1,7 +1,8 @@
 // Works out the list to write from the one that was last written and today's.
-import ../calendar_file { BadSeries, Problem, Revision, Series }
+import ../calendar_file { BadSeries, Move, Problem, Revision, Series }
 import ./checks
 import ./content
+import ./overrides
 
 pub fn all(earlier: [Series], today: [Series], now: Moment) -> List<Series> {
   earlier_places = checked_places(earlier)
@@ -10,7 +11,7 @@ pub fn all(earlier: [Series], today: [Series], now: Moment) -> List<Series> {
   var updated = List<Series>()
   for series in today {
     updated.push(match earlier_places.get(series.id) {
-      some(at) => revised(earlier[at], series, now) catch problem {
+      some(at) => revised(earlier[at], continued(earlier[at], series), now) catch problem {
         fail BadSeries { id: series.id, problem }
       }
       none => series
@@ -34,6 +35,27 @@ fn checked_places(all_series: [Series]) -> Map<Text, Int> {
   }
 
   places
+}
+
+// Returns today's series, with an event for each session that had one of its own. An app that has
+// imported such an event may keep it, so a later file has to replace it.
+fn continued(earlier: Series, today: Series) -> Series {
+  // An event refers to its session by a time in this zone, so none in another could replace it.
+  if today.time_zone != earlier.time_zone and overrides.has_any(earlier) {
+    fail Problem.time_zone_changed
+  }
+
+  starts = Set.of(today.starts)
+  with_events = Set.of(overrides.of(today).map(move => move.from))
+  lost = overrides.of(earlier).map(move => move.from).filter(start => not with_events.has(start))
+  dropped = lost.filter(start => not starts.has(start))
+  restored = lost.filter(start => starts.has(start)).map(start => Move { from: start, to: start })
+  Series {
+    ..today,
+    starts: today.starts + dropped,
+    moves: today.moves + restored,
+    cancelled: today.cancelled + dropped,
+  }
 }
 
 // Gives `next` its revision. If nothing has changed this returns `earlier`, since `next` might list

@@ -162,3 +162,69 @@ test "a series can't be given a time of change that can't be written" {
   expect refusal([pottery()], [pottery()], too_early) is none
   expect refusal([pottery()], [pottery(january)], too_early) == of_pottery(:out_of_range)
 }
+
+const times = "SEQUENCE DTSTART RRULE RDATE EXDATE RECURRENCE-ID STATUS"
+
+// The revisions, times and statuses in a series' file, with "05T18" for 5 January at 18:00.
+fn outline(series: Series) -> Text {
+  lines_of(file(series), times)
+    .map(line => "{line.replace(";TZID=Europe/Berlin:202701", ":").trim_suffix("0000")}")
+    .join(" ")
+}
+
+const weekly = "DTSTART:05T18 RRULE:FREQ=WEEKLY;BYDAY=TU;COUNT=4"
+
+test "an undone move keeps its event, which is cancelled if the session is dropped" {
+  moved = Series { ..pottery(january), moves: [move("2027-01-19T18:00", "2027-01-20T19:00")] }
+  undone = updated(moved, pottery(january))
+  expect outline(undone) == "SEQUENCE:1 {weekly} SEQUENCE:1 DTSTART:19T18 RECURRENCE-ID:19T18"
+  expect updated(undone, pottery(january)) == undone
+
+  without = pottery("2027-01-05T18:00 2027-01-12T18:00 2027-01-26T18:00")
+  dropped = updated(undone, without)
+  expect outline(dropped)
+    == "SEQUENCE:2 {weekly} SEQUENCE:2 DTSTART:19T18 RECURRENCE-ID:19T18 STATUS:CANCELLED"
+  expect updated(dropped, without) == dropped
+  expect outline(updated(dropped, pottery(january)))
+    == "SEQUENCE:3 {weekly} SEQUENCE:3 DTSTART:19T18 RECURRENCE-ID:19T18"
+
+  expect outline(updated(pottery(january), without)) == "SEQUENCE:1 {weekly} EXDATE:19T18"
+}
+
+test "an event that's kept has today's details, and none of its move's" {
+  moved = Move {
+    ..move("2027-01-12T18:00", "2027-01-13T19:00"),
+    length: 3h,
+    title: "Firing",
+    location: "Kiln",
+  }
+
+  starts = each("2027-01-05T18:00", "2027-01-05T18:00 2027-01-12T18:00")
+  today = Series { ..pottery(starts), length: 1h, title: "Clay", location: "Studio" }
+  text = file(updated(Series { ..pottery(), moves: [moved] }, today))
+  details: List<Text> = ["DURATION:PT1H", "SUMMARY:Clay", "LOCATION:Studio"]
+  expect lines_of(text, "DUR SUM LOC") == details + details
+  expect lines_of(text, "DTSTART")[1] == "DTSTART;TZID=Europe/Berlin:20270112T180000"
+}
+
+test "the time zone can change only if no session has had an event of its own" {
+  in_london = Series { ..pottery(january), time_zone: "Europe/London" }
+  expect updated(pottery(january), in_london).revision == 1
+  expect updated(Series { ..pottery(january), is_cancelled: true }, in_london).revision == 1
+  expect updated(pottery(january), Series { ..with_two_moves(), time_zone: "UTC" }).revision == 1
+
+  earlier = each(
+    with_two_moves(),
+    Series { ..pottery(january), cancelled: [at("2027-01-12T18:00")] },
+    updated(with_two_moves(), pottery(january)),
+  )
+
+  expect refusal([earlier], [in_london], new_year()) == of_pottery(:time_zone_changed)
+}
+
+test "a dropped session isn't kept with a length that can't be written" {
+  last = "9999-12-31T18:00"
+  earlier = Series { ..pottery("9999-12-01T18:00 {last}"), cancelled: [at(last)] }
+  today = Series { ..pottery("9999-12-01T18:00"), length: 24h }
+  expect refusal([earlier], [today], new_year()) == of_pottery(:out_of_range)
+}

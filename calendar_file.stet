@@ -108,6 +108,9 @@ pub fn write(domain: Str, all_series: [Series]) -> Text fails BadDomain | BadSer
 // An app may never delete an event, so a session that was ever moved or cancelled keeps its own.
 // The result has it as a move to its original start, or as cancelled if `today` no longer lists it.
 //
+// A missing series stays, and its sessions that begin at or after `now` are cancelled. If that's
+// all of them, it's cancelled as a whole instead.
+//
 // A series whose events change gets the earlier revision plus one, and `now` as its `updated`. Any
 // other is returned as `earlier` has it.
 pub fn update(earlier: [Series], today: [Series], now: Moment) -> List<Series> fails BadSeries {

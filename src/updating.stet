@@ -3,6 +3,7 @@ import ../calendar_file { BadSeries, Move, Problem, Revision, Series }
 import ./checks
 import ./content
 import ./overrides
+import ./time_zone { TimeZone }
 
 pub fn all(earlier: [Series], today: [Series], now: Moment) -> List<Series> {
   earlier_places = checked_places(earlier)
@@ -19,7 +20,10 @@ pub fn all(earlier: [Series], today: [Series], now: Moment) -> List<Series> {
   }
 
   for series in earlier {
-    if not todays_places.has(series.id) { updated.push(series) }
+    if todays_places.has(series.id) { continue }
+    updated.push(revised(series, discontinued(series, now), now) catch problem {
+      fail BadSeries { id: series.id, problem }
+    })
   }
 
   updated
@@ -55,6 +59,26 @@ fn continued(earlier: Series, today: Series) -> Series {
     starts: today.starts + dropped,
     moves: today.moves + restored,
     cancelled: today.cancelled + dropped,
+  }
+}
+
+// Cancels what's left of a series that's missing from today's list.
+fn discontinued(series: Series, now: Moment) -> Series {
+  if series.is_cancelled { return series }
+
+  clocks = TimeZone.named(series.time_zone) else panic("the series has been checked")
+  moved_to = Map.of(series.moves, move => (move.from, move.to))
+  upcoming = series.starts.filter(start => {
+    begins =
+      clocks.instant(moved_to.get(start) else start) else panic("the series has been checked")
+    begins >= now
+  })
+
+  if upcoming.size == series.starts.size { return Series { ..series, is_cancelled: true } }
+  cancelled = Set.of(series.cancelled)
+  Series {
+    ..series,
+    cancelled: series.cancelled + upcoming.filter(start => not cancelled.has(start)),
   }
 }
 

@@ -228,3 +228,59 @@ test "a dropped session isn't kept with a length that can't be written" {
   today = Series { ..pottery("9999-12-01T18:00"), length: 24h }
   expect refusal([earlier], [today], new_year()) == of_pottery(:out_of_range)
 }
+
+fn missing(earlier: Series, now: Str) -> Series {
+  [series] = update([earlier], [], utc(now)) else panic("a missing series stays")
+  series
+}
+
+fn postponed() -> Series {
+  Series { ..pottery(january), moves: [move("2027-01-12T18:00", "2027-01-21T18:00")] }
+}
+
+test "a missing series loses the sessions that haven't begun, going by their moved times" {
+  midway = missing(postponed(), "2027-01-20T11:00")
+  expect outline(midway)
+    == "SEQUENCE:1 {weekly} SEQUENCE:1 DTSTART:21T18 RECURRENCE-ID:12T18 STATUS:CANCELLED "
+      + "SEQUENCE:1 DTSTART:26T18 RECURRENCE-ID:26T18 STATUS:CANCELLED"
+  expect midway.updated == utc("2027-01-20T11:00")
+  expect missing(midway, each("2027-01-20T11:00", "2027-02-01T00:00")) == midway
+
+  expect outline(missing(postponed(), "2027-01-26T17:00:00"))
+    == "SEQUENCE:1 {weekly} SEQUENCE:1 DTSTART:21T18 RECURRENCE-ID:12T18 "
+      + "SEQUENCE:1 DTSTART:26T18 RECURRENCE-ID:26T18 STATUS:CANCELLED"
+  expect missing(postponed(), each("2027-01-26T17:00:01", "2027-01-26T17:00:00.001")) == postponed()
+
+  early = Series { ..pottery(january), moves: [move("2027-01-26T18:00", "2027-01-06T18:00")] }
+  expect missing(early, "2027-01-20T11:00") == early
+}
+
+test "a missing series that hasn't begun is cancelled as a whole, and can come back" {
+  cancelled = missing(postponed(), "2027-01-01T12:00")
+  expect cancelled == Series { ..postponed(), is_cancelled: true, revision: 1, updated: new_year() }
+  expect file(cancelled).count("BEGIN:VEVENT") == 2
+  expect missing(cancelled, "2027-01-20T11:00") == cancelled
+
+  yoga = Series { ..pottery(), id: "yoga", title: "Yoga", revision: 7 }
+  both = update([cancelled], [yoga, pottery(january)], utc("2027-01-20T11:00"))
+  expect both.size == 2 and both[0] == yoga
+  expect outline(both[1]) == "SEQUENCE:2 {weekly} SEQUENCE:2 DTSTART:12T18 RECURRENCE-ID:12T18"
+}
+
+test "a missing series isn't cancelled as a whole if a session is past, even a cancelled one" {
+  earlier = Series { ..pottery(), cancelled: [at("2027-01-05T18:00")] }
+  series = missing(earlier, "2027-01-06T00:00")
+  expect series.cancelled == earlier.starts and not series.is_cancelled
+}
+
+test "a missing session in the hour that repeats begins the first time round" {
+  earlier = pottery("2027-10-24T02:30 2027-10-31T02:30")
+  expect missing(earlier, "2027-10-31T00:30").cancelled == [at("2027-10-31T02:30")]
+  expect missing(earlier, "2027-10-31T01:00") == earlier
+}
+
+test "a missing series at the last revision is refused only if it would change" {
+  last = Series { ..pottery(), revision: 2_147_483_647 }
+  expect missing(last, "2027-02-01T00:00") == last
+  expect refusal([last], [], new_year()) == of_pottery(:revision_at_limit)
+}

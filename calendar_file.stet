@@ -11,6 +11,7 @@ import ./src/entry
 import ./src/faithful
 import ./src/reader/events { events_in }
 import ./src/reader/folding { is_folded }
+import ./src/saved
 import ./src/updating
 import ./src/valid
 
@@ -69,6 +70,9 @@ pub data BadDomain {}
 // The series with this id can't be written or updated as it is.
 pub data BadSeries { id: Text, problem: Problem }
 
+// The text is cut short, or isn't a list that `save` returned. `reason` says where and why.
+pub data BadSavedList { reason: Text }
+
 pub type Problem =
   | bad_id
   | duplicate_id
@@ -117,12 +121,26 @@ pub fn update(earlier: [Series], today: [Series], now: Moment) -> List<Series> f
   updating.all(earlier, today, now)
 }
 
+// Returns a list as text, to keep until the next update.
+pub fn save(all_series: [Series]) -> Text {
+  claim load(result) == all_series
+
+  saved.text(all_series)
+}
+
+// Returns the list that `save` was given.
+pub fn load(text: Str) -> List<Series> fails BadSavedList { saved.read(text) }
+
 BadDomain is Shown {
   fn text(self) -> Text { "the domain has to be a name such as example.com" }
 }
 
 BadSeries is Shown {
   fn text(self) -> Text { "series \"{@id}\": {@problem}" }
+}
+
+BadSavedList is Shown {
+  fn text(self) -> Text { "the text isn't a whole saved list of series: {@reason}" }
 }
 
 Problem is Shown {

@@ -1,0 +1,79 @@
+import ../calendar_file { load, save, update, write }
+import ./helpers { at, january, move, pottery }
+
+fn in_full() -> Series {
+  Series {
+    ..pottery(january),
+    title: "\"Pottery\"\n🏺",
+    revision: 3,
+    location: "Mill",
+    description: "Bring clay",
+    moves: [
+      Move {
+        ..move("2027-01-12T18:00", "2027-01-13T19:00"),
+        length: 2h,
+        title: "",
+        location: "Kiln",
+      },
+      move("2027-01-19T18:00", "2027-01-20T19:00"),
+    ],
+    organizer: Person { email: "mill@example.com", name: "The Mill" },
+    attendees: [Person { email: "ann@example.org", name: "Ann" }],
+    cancelled: [at("2027-01-05T18:00")],
+    is_cancelled: true,
+  }
+}
+
+test "a list that's loaded is written and updated as before" {
+  list = [in_full(), Series { ..pottery(), id: "plain" }]
+  loaded = load(save(list))
+  expect loaded == list
+  expect write("example.com", loaded) == write("example.com", list)
+
+  now = Moment.from_seconds(1_799_500_000)
+  expect update(loaded, [pottery()], now) == update(list, [pottery()], now)
+  expect load(save([])) == []
+}
+
+test "any list loads as it was saved, even one that can't be written" (list: List<Series>) {
+  expect load(save(list)) == list
+}
+
+test "the longest lengths and the furthest times load as they were saved" {
+  far = each(-(1 << 59), -1, 1, 1 << 59)
+  series = Series {
+    ..pottery("0000-01-01T00:00:00.001 9999-12-31T23:59:59.999"),
+    length: far * 2us - 1us,
+    updated: Moment.epoch() + far * 1us,
+  }
+
+  expect load(save([series])) == [series]
+}
+
+test "text that's cut short anywhere is refused" {
+  whole = save(each([in_full(), pottery()], List<Series>()))
+  for size in 0..whole.size {
+    expect load(whole.first_bytes(size)) fails BadSavedList { .. }
+  }
+}
+
+test "text that isn't a saved list is refused" {
+  whole = save([in_full()])
+  other: Text = each(
+    "[]",
+    "\{}",
+    "null",
+    `{"calendar_file_series":null}`,
+    `{"calendar_file_series":[{}]}`,
+    write("example.com", [pottery()]),
+    whole + whole,
+    whole.replace(`,"is_cancelled":true`, ""),
+    whole.replace(`"organizer"`, `"organiser"`),
+    whole.replace(`"revision":3`, `"revision":-1`),
+    whole.replace(`"revision":3`, `"revision":3,"revision":0`),
+    whole.replace("2027-01-05", "2027-02-30"),
+    whole.replace("1798761600000000", "999999999999999999"),
+  )
+
+  expect load(other) fails BadSavedList { .. }
+}

@@ -24,18 +24,15 @@ pub spec fn Span.covers_series(self, series: Series, clocks: TimeZone) -> Bool {
     and every move in series.moves { @covers(move.to, move.length else series.length, clocks) }
 }
 
-// Checks a series, and returns its zone and the span of all of its sessions.
-pub fn check_series(series: Series) -> (TimeZone, Span) {
+// Checks a series, and returns the span of all of its sessions. `clocks` is its zone.
+pub fn check_series(series: Series, clocks: TimeZone) -> Span {
+  proved require identical(TimeZone.named(series.time_zone), some(clocks))
   claim succeeds == valid.is_series(series)
-  claim if succeeds {
-    identical(TimeZone.named(series.time_zone), some(result.0))
-      and result.1.covers_series(series, result.0)
-  }
+  claim if succeeds { result.covers_series(series, clocks) }
 
-  clocks = TimeZone.named(series.time_zone) else fail Problem.unknown_time_zone(series.time_zone)
   span = series_span(series, clocks)
   check_overrides(series)
-  (clocks, span)
+  span
 }
 
 fn series_span(series: Series, clocks: TimeZone) -> Span {

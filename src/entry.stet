@@ -156,7 +156,9 @@ fn entry_for(uid: Str, series: Series) -> Entry {
   claim succeeds == valid.is_series(series)
   claim if succeeds { result.uid == uid and result.series == series }
 
-  (clocks, span) = checks.check_series(series)
+  clocks = TimeZone.named(series.time_zone) else fail Problem.unknown_time_zone(series.time_zone)
+  span = checks.check_series(series, clocks)
+
   starts = in_order(series.starts)
 
   // On the night that the clocks skip 02:30, excluding it would also remove a session at 03:30.

@@ -22,6 +22,19 @@ pub fn TimeZone.named(name: Str) -> TimeZone? {
   TimeZone { name, clocks: try tzdata.load(name) }
 }
 
+// Loading a zone takes longer than checking a short series, so this keeps those that it has loaded.
+pub type Zones { loaded: Map<Text, TimeZone> }
+  claim every name, clocks in @loaded { identical(TimeZone.named(name), some(clocks)) }
+
+pub fn Zones.new() -> Zones { Zones { loaded: Map() } }
+
+pub fn Zones.named(edit self, name: Str) -> TimeZone? {
+  claim identical(result, TimeZone.named(name))
+
+  if not @loaded.has(name) { @loaded[name] = try TimeZone.named(name) }
+  @loaded[name]
+}
+
 // A time in UTC is marked with a Z, and needs no VTIMEZONE.
 pub fn TimeZone.is_utc(self) -> Bool { @name == "UTC" }
 

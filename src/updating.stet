@@ -3,42 +3,63 @@ import ../calendar_file { BadSeries, Move, Problem, Revision, Series }
 import ./checks
 import ./content
 import ./overrides
-import ./time_zone { TimeZone }
+import ./time_zone { TimeZone, Zones }
 
 pub fn all(earlier: [Series], today: [Series], now: Moment) -> List<Series> {
-  earlier_places = checked_places(earlier)
-  todays_places = checked_places(today)
+  var zones = Zones()
+  earlier_places = checked_places(earlier, edit zones)
+  todays_places = checked_places(today, edit zones)
 
   var updated = List<Series>()
   for series in today {
     updated.push(match earlier_places.get(series.id) {
-      some(at) => revised(earlier[at], continued(earlier[at], series), now) catch problem {
-        fail BadSeries { id: series.id, problem }
-      }
+      some(at) => next_version(earlier[at], series, now, edit zones)
       none => series
     })
   }
 
   for series in earlier {
-    if todays_places.has(series.id) { continue }
-    updated.push(revised(series, discontinued(series, now), now) catch problem {
-      fail BadSeries { id: series.id, problem }
-    })
+    if not todays_places.has(series.id) {
+      updated.push(next_version(series, none, now, edit zones))
+    }
   }
 
   updated
 }
 
 // Refuses a list that writing would refuse, and returns where each id is in it.
-fn checked_places(all_series: [Series]) -> Map<Text, Int> {
+fn checked_places(all_series: [Series], edit zones: Zones) -> Map<Text, Int> {
   var places = Map<Text, Int>()
   for at, series in all_series {
     if places.has(series.id) { fail BadSeries { id: series.id, problem: :duplicate_id } }
-    _ = checks.check_series(series) catch problem { fail BadSeries { id: series.id, problem } }
+    check(series, edit zones) catch problem { fail BadSeries { id: series.id, problem } }
     places[series.id] = at
   }
 
   places
+}
+
+fn check(series: Series, edit zones: Zones) {
+  clocks = zones.named(series.time_zone) else fail Problem.unknown_time_zone(series.time_zone)
+  _ = checks.check_series(series, clocks)
+}
+
+// Returns what becomes of an earlier series. `today` is none if it's missing from today's list.
+fn next_version(earlier: Series, today: Series?, now: Moment, edit zones: Zones) -> Series {
+  {
+    next = match today {
+      some(series) => continued(earlier, series)
+      none => discontinued(
+        earlier,
+        now,
+        zones.named(earlier.time_zone) else panic("the series has been checked"),
+      )
+    }
+
+    revised(earlier, next, now, edit zones)
+  } catch problem {
+    fail BadSeries { id: earlier.id, problem }
+  }
 }
 
 // Returns today's series, with an event for each session that had one of its own. An app that has
@@ -63,10 +84,9 @@ fn continued(earlier: Series, today: Series) -> Series {
 }
 
 // Cancels what's left of a series that's missing from today's list.
-fn discontinued(series: Series, now: Moment) -> Series {
+fn discontinued(series: Series, now: Moment, clocks: TimeZone) -> Series {
   if series.is_cancelled { return series }
 
-  clocks = TimeZone.named(series.time_zone) else panic("the series has been checked")
   moved_to = Map.of(series.moves, move => (move.from, move.to))
   upcoming = series.starts.filter(start => {
     begins =
@@ -84,13 +104,13 @@ fn discontinued(series: Series, now: Moment) -> Series {
 
 // Gives `next` its revision. If nothing has changed this returns `earlier`, since `next` might list
 // its moves in another order, and so be written as other bytes.
-fn revised(earlier: Series, take next: Series, now: Moment) -> Series {
+fn revised(earlier: Series, take next: Series, now: Moment, edit zones: Zones) -> Series {
   if content.is_same(earlier, next) { return earlier }
 
   next.revision = Revision.of(earlier.revision + 1) else fail Problem.revision_at_limit
   next.updated = now
 
   // A kept list that can't be written would stop every later update.
-  _ = checks.check_series(next)
+  check(next, edit zones)
   next
 }

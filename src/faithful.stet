@@ -31,6 +31,15 @@ pub spec fn overrides(series: Series) -> List<Move> {
 }
 
 pub spec fn with_events_for(moves: [Move], starts: [LocalTime]) -> List<Move> {
+  claim moves.is_prefix_of(result)
+  claim every start in starts { result.any(move => move.from == start) }
+  claim every at in moves.size..result.size {
+    start = result[at].from
+    starts.has(start)
+      and result[at] == Move { from: start, to: start }
+      and every earlier in 0..at { result[earlier].from != start }
+  }
+
   last = starts.last() else return moves
   before = with_events_for(moves, starts[..starts.size - 1])
   if before.any(move => move.from == last) {

@@ -9,6 +9,7 @@ import zone { LocalTime }
 import ./src/document
 import ./src/entry
 import ./src/faithful
+import ./src/history
 import ./src/reader/events { events_in }
 import ./src/reader/folding { is_folded }
 import ./src/saved
@@ -118,6 +119,12 @@ pub fn write(domain: Str, all_series: [Series]) -> Text fails BadDomain | BadSer
 // A series whose events change gets the earlier revision plus one, and `now` as its `updated`. Any
 // other is returned as `earlier` has it.
 pub fn update(earlier: [Series], today: [Series], now: Moment) -> List<Series> fails BadSeries {
+  claim if succeeds {
+    valid.is_list(earlier) and valid.is_list(today) and valid.is_list(result)
+  }
+
+  claim if succeeds { history.is_update(result, earlier, today, now) }
+
   updating.all(earlier, today, now)
 }
 

@@ -1,36 +1,74 @@
 // Works out the list to write from the one that was last written and today's.
+import zone { LocalTime }
 import ../calendar_file { BadSeries, Move, Problem, Revision, Series }
 import ./checks
 import ./content
+import ./history
 import ./overrides
 import ./time_zone { TimeZone, Zones }
+import ./valid
 
 pub fn all(earlier: [Series], today: [Series], now: Moment) -> List<Series> {
+  claim if succeeds {
+    valid.is_list(earlier) and valid.is_list(today) and valid.is_list(result)
+  }
+
+  claim if succeeds { history.is_update(result, earlier, today, now) }
+
   var zones = Zones()
   earlier_places = checked_places(earlier, edit zones)
   todays_places = checked_places(today, edit zones)
 
   var updated = List<Series>()
-  for series in today {
+  for done, series in today {
+    invariant updated.size == done and every at in 0..done {
+      updated[at].id == today[at].id
+        and valid.is_series(updated[at])
+        and history.is_listed(updated[at], earlier, today[at], now)
+    }
+
     updated.push(match earlier_places.get(series.id) {
       some(at) => next_version(earlier[at], series, now, edit zones)
       none => series
     })
   }
 
-  for series in earlier {
-    if not todays_places.has(series.id) {
-      updated.push(next_version(series, none, now, edit zones))
+  missing = earlier.filter(series => not todays_places.has(series.id))
+  prove missing == history.missing_from(today, earlier)
+  prove missing.all_distinct(series => series.id)
+  var kept = List<Series>()
+  for done, series in missing {
+    invariant kept.size == done and every at in 0..done {
+      kept[at].id == missing[at].id
+        and valid.is_series(kept[at])
+        and history.is_missing(kept[at], missing[at], now)
     }
+
+    kept.push(next_version(series, none, now, edit zones))
   }
 
-  updated
+  updated + kept
 }
 
 // Refuses a list that writing would refuse, and returns where each id is in it.
 fn checked_places(all_series: [Series], edit zones: Zones) -> Map<Text, Int> {
+  claim succeeds == valid.is_list(all_series)
+  claim if succeeds {
+    every at, series in all_series { result.get(series.id) == at }
+  }
+
+  claim if succeeds {
+    every id, at in result { 0 <= at < all_series.size and all_series[at].id == id }
+  }
+
   var places = Map<Text, Int>()
   for at, series in all_series {
+    invariant every done in 0..at {
+      places.get(all_series[done].id) == done and valid.is_series(all_series[done])
+    }
+
+    invariant every id, done in places { 0 <= done < at and all_series[done].id == id }
+
     if places.has(series.id) { fail BadSeries { id: series.id, problem: :duplicate_id } }
     check(series, edit zones) catch problem { fail BadSeries { id: series.id, problem } }
     places[series.id] = at
@@ -40,12 +78,29 @@ fn checked_places(all_series: [Series], edit zones: Zones) -> Map<Text, Int> {
 }
 
 fn check(series: Series, edit zones: Zones) {
+  claim succeeds == valid.is_series(series)
+
   clocks = zones.named(series.time_zone) else fail Problem.unknown_time_zone(series.time_zone)
   _ = checks.check_series(series, clocks)
 }
 
 // Returns what becomes of an earlier series. `today` is none if it's missing from today's list.
 fn next_version(earlier: Series, today: Series?, now: Moment, edit zones: Zones) -> Series {
+  proved require valid.is_series(earlier)
+  proved require if today is some(series) { valid.is_series(series) and series.id == earlier.id }
+  claim if succeeds {
+    result.id == earlier.id and valid.is_series(result) and history.follows(earlier, result, now)
+  }
+
+  claim if succeeds {
+    match today {
+      some(series) => every start: LocalTime {
+        history.takes_place(result, start) == history.takes_place(series, start)
+      }
+      none => history.is_missing(result, earlier, now)
+    }
+  }
+
   {
     next = match today {
       some(series) => continued(earlier, series)
@@ -65,16 +120,40 @@ fn next_version(earlier: Series, today: Series?, now: Moment, edit zones: Zones)
 // Returns today's series, with an event for each session that had one of its own. An app that has
 // imported such an event may keep it, so a later file has to replace it.
 fn continued(earlier: Series, today: Series) -> Series {
+  proved require valid.moves_are_sound(earlier)
+  proved require valid.moves_are_sound(today) and valid.cancels_only_starts(today)
+  claim if succeeds {
+    result.id == today.id
+      and valid.moves_are_sound(result)
+      and history.keeps_events(earlier, result)
+  }
+
+  claim if succeeds {
+    every start: LocalTime {
+      history.takes_place(result, start) == history.takes_place(today, start)
+    }
+  }
+
   // An event refers to its session by a time in this zone, so none in another could replace it.
   if today.time_zone != earlier.time_zone and overrides.has_any(earlier) {
     fail Problem.time_zone_changed
   }
 
   starts = Set.of(today.starts)
-  with_events = Set.of(overrides.of(today).map(move => move.from))
-  lost = overrides.of(earlier).map(move => move.from).filter(start => not with_events.has(start))
+  with_events = Set.of(overrides.starts(today))
+  lost = overrides.starts(earlier).filter(start => not with_events.has(start))
   dropped = lost.filter(start => not starts.has(start))
   restored = lost.filter(start => starts.has(start)).map(start => Move { from: start, to: start })
+  prove lost.all_distinct(start => start)
+  prove restored.all_distinct(move => move.from)
+  prove every move in restored {
+    today.starts.has(move.from) and not history.has_event(today, move.from)
+  }
+
+  prove every start in lost {
+    dropped.has(start) or restored.any(move => move.from == start)
+  }
+
   Series {
     ..today,
     starts: today.starts + dropped,
@@ -85,6 +164,16 @@ fn continued(earlier: Series, today: Series) -> Series {
 
 // Cancels what's left of a series that's missing from today's list.
 fn discontinued(series: Series, now: Moment, clocks: TimeZone) -> Series {
+  proved require valid.moves_are_sound(series)
+    and identical(TimeZone.named(series.time_zone), some(clocks))
+  claim result.id == series.id
+    and valid.moves_are_sound(result)
+    and history.keeps_events(series, result)
+  claim every start: LocalTime {
+    history.takes_place(result, start)
+      == (history.takes_place(series, start) and history.has_begun(series, start, now))
+  }
+
   if series.is_cancelled { return series }
 
   moved_to = Map.of(series.moves, move => (move.from, move.to))
@@ -105,6 +194,18 @@ fn discontinued(series: Series, now: Moment, clocks: TimeZone) -> Series {
 // Gives `next` its revision. If nothing has changed this returns `earlier`, since `next` might list
 // its moves in another order, and so be written as other bytes.
 fn revised(earlier: Series, take next: Series, now: Moment, edit zones: Zones) -> Series {
+  proved require valid.is_series(earlier) and valid.moves_are_sound(next)
+  proved require next.id == earlier.id and history.keeps_events(earlier, next)
+  claim if succeeds {
+    result.id == earlier.id and valid.is_series(result) and history.follows(earlier, result, now)
+  }
+
+  claim if succeeds {
+    every start: LocalTime {
+      history.takes_place(result, start) == history.takes_place(old next, start)
+    }
+  }
+
   if content.is_same(earlier, next) { return earlier }
 
   next.revision = Revision.of(earlier.revision + 1) else fail Problem.revision_at_limit

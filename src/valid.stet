@@ -5,9 +5,11 @@ import ../calendar_file { Move, Person, Series }
 import ./time_zone { TimeZone }
 
 pub spec fn is_input(domain: Str, all_series: [Series]) -> Bool {
-  is_domain(domain)
-    and all_series.all_distinct(series => series.id)
-    and every series in all_series { is_series(series) }
+  is_domain(domain) and is_list(all_series)
+}
+
+pub spec fn is_list(all_series: [Series]) -> Bool {
+  all_series.all_distinct(series => series.id) and every series in all_series { is_series(series) }
 }
 
 pub spec fn is_domain(domain: Str) -> Bool {

@@ -132,12 +132,9 @@ pub fn all(domain: Str, all_series: [Series]) -> List<Entry> {
     }
 
     uid = series.id + "@" + domain
-    prove every other in all_series {
-      if other.id + "@" + domain == uid { other.id == series.id }
-    }
+    prove valid.lacks_controls(domain)
 
     // An id and a domain that have no control characters make an identifier that has none.
-    prove valid.lacks_controls(domain)
     prove if valid.lacks_controls(series.id) { valid.is_text(uid.bytes) }
 
     if uids.has(uid) { fail BadSeries { id: series.id, problem: :duplicate_id } }

@@ -2,7 +2,8 @@
 
 A Stet package that writes iCalendar (.ics) files from plain lists of occurrences. Give it the dates
 of a class, and it finds the repeat rule that needs the fewest added or excluded dates, so that a
-customer imports the class as one series. It reads no clock, file or network.
+customer imports the class as one series. When the timetable changes, it works out the update. It
+reads no clock, file or network.
 
 ## Using it
 
@@ -50,13 +51,52 @@ and these for the moved session:
   shown too early. Write a series that has one in the zone "UTC".
 - **A moved session** stays in `starts` at its original time. Its `Move` may also give it another
   length, title or location.
-- **To update a series,** write it again with the same `id` and domain, and a higher `revision`.
+- **A cancelled session** stays in `starts` too, and `cancelled` lists its original start.
+  `is_cancelled` cancels the whole series.
 - **Everyone who gets a file can read its attendees,** so give each customer their own.
 - **`write` fails** with `BadDomain`, or with `BadSeries`, which has the series' id and a `Problem`.
   Both print as a sentence.
 
 [calendar_file.stet](calendar_file.stet) describes every field, and
 [demo/main.stet](demo/main.stet) is a fuller example (`stet run demo/main.stet > pottery.ics`).
+
+## Updating a calendar
+
+An app may keep the events that a later file leaves out, and ignore a change unless its revision is
+higher. So keep the list that you last wrote, and pass each new timetable through `update`:
+
+```stet
+import booking/calendar_file { Series }
+import io
+
+fn last_written() -> List<Series> {
+  text = io.read_text("classes.json") catch io.Error { reason: :missing, .. } { return [] }
+  calendar_file.load(text)
+}
+
+fn publish(today: [Series]) {
+  latest = calendar_file.update(last_written(), today, Clock.now())
+  calendar = calendar_file.write("example.com", latest)
+
+  // Save the list before anyone can get the file, or a crash could let a revision be used twice.
+  io.save("classes.json", calendar_file.save(latest))
+  io.save("classes.ics", calendar)
+}
+```
+
+- **Today's list needs the past sessions of each series that it names.** A start that it leaves out
+  is removed from the calendar, or shown as cancelled if it had an event of its own.
+- **A series that's missing from today's list stays,** and its sessions that haven't begun are
+  cancelled. If none has begun, it's cancelled as a whole.
+- **`update` sets `revision` and `updated`** when a series' events change. Yours count only for a new
+  series.
+- **A session that was ever moved or cancelled keeps its own event,** so the result may have moves and
+  cancellations that today's list doesn't. That series' time zone can no longer change.
+- **Keep one list for each calendar,** run one round on it at a time, and always use the same domain.
+  If you've already sent out a file, begin with the list that it was written from.
+- **`update` fails** with `BadSeries`: for a series in either list that `write` would refuse, for such
+  a change of zone, or for a revision at its limit. **`load` fails** with `BadSavedList`. Don't carry
+  on with an empty list then, since revisions would start again.
 
 ## The patterns that it tries
 
@@ -71,7 +111,7 @@ A rule has one time of day, and may begin and end at any session. Other sessions
 There are no all-day events.
 
 10,000 weekly classes of 30 sessions take about 2 seconds in all. Dates with no pattern are the slow
-case, at about a millisecond each.
+case, at about a millisecond each. Updating those classes takes 0.1 to 0.3 seconds.
 
 ## What's proved
 
@@ -80,7 +120,8 @@ the description of RFC 5545 in [src/reader/](src/reader/), and
 [src/faithful.stet](src/faithful.stet) says what has to be found. For every call that doesn't panic:
 
 - **Valid input is accepted, and nothing else is,** as [src/valid.stet](src/valid.stet) defines it.
-- **Each series is one event, followed by one for each move,** and the file has no other events.
+- **Each series is one event, followed by one for each session that's moved or cancelled,** and the
+  file has no other events.
 - **A series shows exactly the supplied starts** on its zone's clocks, by its DTSTART, its RRULE
   with that rule's COUNT or UNTIL, its RDATEs and its EXDATEs.
 - **A time that the clocks skip never becomes a session.** No COUNT includes one, and one that a rule
@@ -88,12 +129,27 @@ the description of RFC 5545 in [src/reader/](src/reader/), and
 - **No other EXDATE, and no RDATE, is needless,** and none is repeated.
 - **A move has its series' identifier and revision,** refers to its original start, and has its new
   one. That original is a start that the series shows, and no start is moved twice.
+- **A cancelled session's event is the same, with STATUS:CANCELLED,** at its original start unless
+  it's moved. Every event of a cancelled series has that status, and no other event has one.
 - **An identifier reads back as the id, an @ and the domain,** and no two series in a file share one.
 - **Titles, locations, descriptions, names and addresses read back as they were supplied,** with each
   line break as a line feed. So do lengths, revisions and, to the second, `updated`. An event has
   no other lines, so a text can't add one for a reader that ends its lines at CR LF.
 - **Every line goes out folded, and unfolds to what it was.** It ends with CR LF, and has at most 75
   bytes before that, which are whole characters and include no ASCII control character but the tab.
+
+The claims on `update` are about the list that it returns, and [src/history.stet](src/history.stet)
+says what has to be in it. For every call that succeeds:
+
+- **Both lists were ones that `write` accepts.**
+- **Today's series come first, in order, and then the missing ones.** A new one is as supplied.
+- **A session that had an event of its own still has one,** in the same zone.
+- **An earlier series comes back unaltered if its events say the same.** Otherwise it has the earlier
+  revision plus one, and the time of the update.
+- **A series in today's list has exactly today's uncancelled sessions left uncancelled.** A missing
+  one has those of its own that began before the update, by their moved times.
+
+**`load` returns exactly the list that `save` was given.**
 
 ### Where the proofs stop
 
@@ -107,11 +163,15 @@ the description of RFC 5545 in [src/reader/](src/reader/), and
 - They don't show that src/reader/ has understood the RFC, or that the text keeps to the RFC's
   grammar where that reader is lenient, as with a repeated part of a rule. The tests below check that.
 - That reader shows an added date that's earlier than DTSTART, which a strict app might drop.
+- "Say the same" is defined on two series' fields, as the events would give them. That it agrees with
+  the bytes of their files is only tested.
 
 ## What's checked at run time
 
 A zone's name and its abbreviations come from the tz database. Each call checks that they can be
 written as they are.
+
+`update` checks each series that it changes, so that `write` accepts the list that it returns.
 
 ## What's only tested
 
@@ -122,8 +182,16 @@ written as they are.
 - **That excluding a skipped time can't remove a real session** in an app that shifts such times.
 - **That no field adds a line for a reader that also ends one at U+0085, U+2028 or U+2029,** as
   python-dateutil does.
-- The lines that begin and end the calendar, which `Problem` a bad series gets, and that `write`
-  doesn't panic.
+- **That the latest file replaces whatever an app imported from earlier ones.** Drawn runs of updates
+  compare each file with all those before it, and with a plain model
+  ([src/history.tests](src/history.tests)).
+- **That an updated series has today's details and moves,** that a kept event goes back to its
+  original start, and when a missing series is cancelled as a whole.
+- **That `update` refuses nothing else,** and that `load` refuses text that's cut short or isn't a
+  saved list.
+- **That updating is no slower than writing** ([test/timing.sh](test/timing.sh)).
+- The lines that begin and end the calendar, which `Problem` a bad series gets, and that no call
+  panics.
 
 [test/read_back.py](test/read_back.py) writes about 2,200 generated series, with every field filled
 in, and compares what it reads back with the input and with the system's tz database. It has a

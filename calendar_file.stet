@@ -1,7 +1,8 @@
 // Writes an iCalendar file (RFC 5545) from plain lists of occurrences. It finds the repeat rule
 // that fits each list best, so that a customer imports the series as one entry.
 //
-// Describe each class as a `Series`, and pass them to `write`.
+// Describe each class as a `Series`, and pass them to `write`. When the timetable changes, `update`
+// returns the next list to write, and `save` and `load` keep that until the time after.
 
 pub module
 

@@ -52,7 +52,8 @@
 - A series' own event comes first, then its moves, and then its other cancelled sessions, each in the
   order that they're listed.
 - An update matches series by id. It returns today's in order, and then the missing ones in their
-  earlier order. A new series is returned as supplied, and only its revision and time of change count.
+  earlier order. A new series is returned as supplied. For any other, today's revision and time of
+  change are ignored.
 - A session that had an event of its own keeps one for good, at its original start and with the
   series' details unless today's list moves it. If it's no longer among the starts, it's cancelled.
 - A missing series stays. Its sessions that begin at or after the update, by their moved times, are

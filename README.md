@@ -147,7 +147,7 @@ says what has to be in it. For every call that succeeds:
 - **An earlier series comes back unaltered if its events say the same.** Otherwise it has the earlier
   revision plus one, and the time of the update.
 - **A series in today's list has exactly today's uncancelled sessions left uncancelled.** A missing
-  one has those of its own that began before the update, by their moved times.
+  one keeps just those of its uncancelled sessions that began before the update, by their moved times.
 
 **`load` returns exactly the list that `save` was given.**
 

@@ -1,12 +1,7 @@
 # Notes
 
 ## Open questions about the spec
-- **Should an update be refused if writing would refuse its result?** The ticket's refusals don't
-  include that. Here it is, as `out_of_range`, since a kept list that can't be written would stop
-  every later update. It takes a time of update outside the years 1 to 9999, or a dropped session
-  that today's length would carry past 9999.
-- **Is a new order of attendees a change?** Here it is, since the events list them in order, and the
-  ticket only excuses the order of starts, moves and cancellations.
+None.
 
 ## Rules that must always hold
 1. My calendar shows exactly the sessions that were supplied: none missing and none invented, even
@@ -21,6 +16,8 @@
 8. An update raises a series' revision exactly when its events change, and never lowers it.
 9. After an update, a series in today's list has exactly today's uncancelled sessions left
    uncancelled.
+10. Every session that takes place has exactly its series' reminders, once each.
+11. A cancelled session never reminds me.
 
 ## Other rules
 - Starts may come in any order, and one that's listed twice is one session.
@@ -51,6 +48,11 @@
 - A series that's cancelled as a whole has that status on every event. Other events have no status.
 - A series' own event comes first, then its moves, and then its other cancelled sessions, each in the
   order that they're listed.
+- A reminder is a whole number of seconds from zero to 28 days of 24 hours. Any other is refused, even
+  in a cancelled series. One that's listed twice is one reminder.
+- Each event that isn't cancelled ends with a VALARM for each reminder, longest first. Its lines are
+  ACTION:DISPLAY, a TRIGGER with a minus sign and the reminder in the form of a length, and a
+  DESCRIPTION with that event's title, or "Reminder" if that's empty.
 - An update matches series by id. It returns today's in order, and then the missing ones in their
   earlier order. A new series is returned as supplied. For any other, today's revision and time of
   change are ignored.
@@ -60,9 +62,14 @@
   cancelled. If none began earlier, cancelled or not, it's cancelled as a whole instead. One that's
   already cancelled as a whole stays as it is.
 - A series whose events say the same as before is returned as the earlier list has it. The kind of a
-  line break doesn't count, nor whether a move repeats a detail of its series or leaves it out. Any
-  other gets the earlier revision plus one, and the time of the update.
+  line break doesn't count, nor whether a move repeats a detail of its series or leaves it out. Nor do
+  the order and repeats of reminders, or any reminders of a series that's cancelled as a whole. The
+  order of attendees does. Any other series gets the earlier revision plus one, and the time of the
+  update.
 - An update is refused for a series that writing would refuse, in either list, for a revision that
   would pass its limit, and for a new time zone where a session had an event of its own.
+- It's also refused, as `out_of_range`, if writing would refuse its result. That takes a time of update
+  outside the years 1 to 9999, or a dropped session that today's length would carry past 9999.
 - Any list can be saved and loaded, even one that writing would refuse. Loading refuses text that's cut
   short or isn't a saved list.
+- A series with no reminders is saved without that field, and one that lacks it loads with none.

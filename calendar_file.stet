@@ -49,6 +49,10 @@ pub data Series {
 
   // Cancels the series as a whole, with all of its sessions.
   is_cancelled: Bool = false,
+
+  // How long before each session an app should alert the customer, in any order. Each is a whole
+  // number of seconds from zero to 28 days. A session that's cancelled has none.
+  reminders: List<Duration> = [],
 }
 
 pub data Person { email: Text, name: Text = "" }

@@ -26,6 +26,9 @@ data SavedSeries {
   attendees: List<SavedPerson>,
   cancelled: List<LocalTime>,
   is_cancelled: Bool,
+
+  // Left out if there are none, as it is in a list from before there were reminders.
+  reminders: List<time.Seconds>?,
 }
 
 // Any Moment, in microseconds since 1970.
@@ -54,6 +57,7 @@ pub fn read(source: Str) -> List<Series> {
 }
 
 fn SavedSeries.of(series: Series) -> SavedSeries {
+  reminders = series.reminders.map(reminder => time.Seconds(reminder))
   SavedSeries {
     id: series.id,
     title: series.title,
@@ -69,6 +73,7 @@ fn SavedSeries.of(series: Series) -> SavedSeries {
     attendees: series.attendees.map(SavedPerson.of),
     cancelled: series.cancelled,
     is_cancelled: series.is_cancelled,
+    reminders: if reminders.is_empty() { none } else { reminders },
   }
 }
 
@@ -88,6 +93,7 @@ fn SavedSeries.loaded(self) -> Series {
     attendees: @attendees.map(person => person.loaded()),
     cancelled: @cancelled,
     is_cancelled: @is_cancelled,
+    reminders: @reminders else [],
   }
 }
 

@@ -1,5 +1,5 @@
 import ../calendar_file { load, save, update, write }
-import ./helpers { at, january, move, pottery }
+import ./helpers { at, file, january, move, pottery }
 
 fn in_full() -> Series {
   Series {
@@ -21,6 +21,7 @@ fn in_full() -> Series {
     attendees: [Person { email: "ann@example.org", name: "Ann" }],
     cancelled: [at("2027-01-05T18:00")],
     is_cancelled: true,
+    reminders: [15m, 24h, 15m],
   }
 }
 
@@ -35,6 +36,43 @@ test "a list that's loaded is written and updated as before" {
   expect load(save([])) == []
 }
 
+test "a list from before there were reminders loads with none, and gives the same bytes" {
+  earlier = `{"calendar_file_series":[{"id":"pottery","title":"Pottery",`
+    + `"time_zone":"Europe/Berlin","starts":["2027-01-05T18:00:00","2027-01-12T18:00:00",`
+    + `"2027-01-19T18:00:00","2027-01-26T18:00:00"],"length":5400,`
+    + `"updated_micros":1798761600000000,"revision":0,"location":"","description":"","moves":[],`
+    + `"attendees":[],"cancelled":[],"is_cancelled":false}]}`
+
+  loaded = load(earlier)
+  expect loaded == [pottery(january)] and save(loaded) == earlier
+  expect file(loaded[0])
+    == """
+      BEGIN:VCALENDAR
+      VERSION:2.0
+      PRODID:-//Calendar File Builder//calendar_file//EN
+      BEGIN:VTIMEZONE
+      TZID:Europe/Berlin
+      BEGIN:STANDARD
+      DTSTART:20261025T030000
+      TZOFFSETFROM:+0200
+      TZOFFSETTO:+0100
+      TZNAME:CET
+      END:STANDARD
+      END:VTIMEZONE
+      BEGIN:VEVENT
+      UID:pottery@example.com
+      DTSTAMP:20270101T000000Z
+      SEQUENCE:0
+      DTSTART;TZID=Europe/Berlin:20270105T180000
+      DURATION:PT1H30M
+      RRULE:FREQ=WEEKLY;BYDAY=TU;COUNT=4
+      SUMMARY:Pottery
+      END:VEVENT
+      END:VCALENDAR
+
+      """.replace("\n", "\r\n")
+}
+
 test "any list loads as it was saved, even one that can't be written" (list: List<Series>) {
   expect load(save(list)) == list
 }
@@ -45,6 +83,7 @@ test "the longest lengths and the furthest times load as they were saved" {
     ..pottery("0000-01-01T00:00:00.001 9999-12-31T23:59:59.999"),
     length: far * 2us - 1us,
     updated: Moment.epoch() + far * 1us,
+    reminders: [far * 2us - 1us],
   }
 
   expect load(save([series])) == [series]
@@ -71,6 +110,8 @@ test "text that isn't a saved list is refused" {
     whole.replace(`"organizer"`, `"organiser"`),
     whole.replace(`"revision":3`, `"revision":-1`),
     whole.replace(`"revision":3`, `"revision":3,"revision":0`),
+    whole.replace(`"reminders"`, `"reminder"`),
+    whole.replace("[900,", "[null,"),
     whole.replace("2027-01-05", "2027-02-30"),
     whole.replace("1798761600000000", "999999999999999999"),
   )

@@ -95,6 +95,7 @@ pub type Problem =
   | no_session_to_cancel(LocalTime)
   | revision_at_limit
   | time_zone_changed
+  | bad_reminder(Duration)
 
 // Returns the text of an .ics file. Each series gets the identifier "ID@DOMAIN", so pass a domain
 // that you own, and always the same one. The same input always gives the same text.
@@ -173,6 +174,8 @@ Problem is Shown {
       :no_session_to_cancel(start) => "no session starts at {start}, so it can't be cancelled"
       :revision_at_limit => "it has changed, but its revision can't go any higher"
       :time_zone_changed => "its time zone can't change once a session has been moved or cancelled"
+      :bad_reminder(reminder) =>
+        "a reminder of {reminder} isn't a whole number of seconds from zero to 28 days"
     }
   }
 }

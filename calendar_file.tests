@@ -318,6 +318,22 @@ test "a series that's cancelled as a whole has that status on every event, and n
   expect text.replace("STATUS:CANCELLED\r\n", "") == file(series)
 }
 
+test "a reminder is a whole number of seconds from zero to 28 days, even in a cancelled series" {
+  series = Series { ..pottery(january), reminders: [0s, 672h], is_cancelled: each(false, true) }
+  expect problem_with(series) is none
+
+  reminder = each(672h + 1s, -1s, 0.5s, 672h + 1us, -1us, Duration.from_ms(Int.max_value()))
+  refused = Series { ..series, reminders: [15m, reminder] }
+  expect file(refused) fails BadSeries { id: "pottery", .. }
+  expect problem_with(refused) == :bad_reminder(reminder)
+}
+
+test "a refusal says which reminder is at fault" {
+  bad = BadSeries { id: "pottery", problem: :bad_reminder(-1s) }
+  expect "{bad}"
+    == `series "pottery": a reminder of -1s isn't a whole number of seconds from zero to 28 days`
+}
+
 test "the organizer and attendees are on the series and on each moved session" {
   series = Series {
     ..pottery(),

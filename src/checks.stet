@@ -7,6 +7,8 @@ import ./time_zone { TimeZone }
 import ./valid
 import ./values
 
+const longest_reminder = 28 * 24h
+
 // The instants from the start of one session to the end of the same or a later one.
 pub data Span { from: Moment, to: Moment }
 
@@ -32,6 +34,7 @@ pub fn check_series(series: Series, clocks: TimeZone) -> Span {
 
   span = series_span(series, clocks)
   check_overrides(series)
+  check_reminders(series.reminders)
   span
 }
 
@@ -94,6 +97,16 @@ fn check_overrides(series: Series) {
 
   for start in series.cancelled {
     if not starts.has(start) { fail Problem.no_session_to_cancel(start) }
+  }
+}
+
+fn check_reminders(reminders: [Duration]) {
+  claim succeeds == valid.are_reminders(reminders)
+
+  for reminder in reminders {
+    if not 0s <= reminder <= longest_reminder or reminder.micros() % 1_000_000 != 0 {
+      fail Problem.bad_reminder(reminder)
+    }
   }
 }
 

@@ -149,6 +149,7 @@ test "an update refuses what writing refuses, in either list" {
       [Series { ..pottery(), cancelled: [at("2027-01-06T18:00")] }],
       :no_session_to_cancel(at("2027-01-06T18:00")),
     ),
+    ([Series { ..pottery(), reminders: [-1s], is_cancelled: true }], :bad_reminder(-1s)),
   )
 
   other = each([yoga], [pottery()])

@@ -30,6 +30,7 @@ pub spec fn is_series(series: Series) -> Bool {
     and has_valid_fields(series, clocks)
     and moves_are_sound(series)
     and cancels_only_starts(series)
+    and are_reminders(series.reminders)
 }
 
 pub spec fn has_valid_fields(series: Series, clocks: TimeZone) -> Bool {
@@ -56,6 +57,13 @@ pub spec fn moves_are_sound(series: Series) -> Bool {
 
 pub spec fn cancels_only_starts(series: Series) -> Bool {
   every start in series.cancelled { series.starts.has(start) }
+}
+
+// Each is a whole number of seconds, from zero to 28 days.
+pub spec fn are_reminders(reminders: [Duration]) -> Bool {
+  every reminder in reminders {
+    0 <= reminder.seconds() <= 28 * 86_400 and reminder.micros() % 1_000_000 == 0
+  }
 }
 
 pub spec fn is_move(move: Move, usual_length: Duration, clocks: TimeZone) -> Bool {

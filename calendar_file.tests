@@ -318,6 +318,88 @@ test "a series that's cancelled as a whole has that status on every event, and n
   expect text.replace("STATUS:CANCELLED\r\n", "") == file(series)
 }
 
+fn alarm(trigger: Str, description: Str) -> Text {
+  "BEGIN:VALARM\r\nACTION:DISPLAY\r\nTRIGGER:{trigger}\r\nDESCRIPTION:{description}\r\nEND:VALARM\r\n"
+}
+
+test "an event ends with an alarm for each reminder, once and longest first" {
+  series = Series { ..pottery(january), reminders: [15m, 24h, 15m] }
+  ending = """
+    BEGIN:VALARM
+    ACTION:DISPLAY
+    TRIGGER:-PT24H
+    DESCRIPTION:Pottery
+    END:VALARM
+    BEGIN:VALARM
+    ACTION:DISPLAY
+    TRIGGER:-PT15M
+    DESCRIPTION:Pottery
+    END:VALARM
+    END:VEVENT
+    """.replace("\n", "\r\n")
+
+  expected = file(pottery(january)).replace("END:VEVENT", ending)
+  expect file(series) == expected
+  expect write("example.com", load(save([series]))) == expected
+}
+
+test "alarms come after an event's description and attendees" {
+  series = Series { ..pottery(), description: "Clay", attendees: [Person { email: "a@b" }] }
+  expect file(Series { ..series, reminders: [1h] })
+    == file(series).replace("END:VEVENT", alarm("-PT1H", "Pottery") + "END:VEVENT")
+}
+
+test "a trigger is a minus sign and a length" {
+  expect lines_of(file(Series { ..pottery(january), reminders: [0s, 672h] }), "TRIGGER")
+    == ["TRIGGER:-PT672H", "TRIGGER:-PT0M"]
+  expect lines_of(file(Series { ..pottery(january), reminders: [1s, 1h + 5s] }), "TRIGGER")
+    == ["TRIGGER:-PT1H0M5S", "TRIGGER:-PT0M1S"]
+}
+
+fn with_titled_moves() -> Series {
+  Series {
+    ..pottery(january),
+    reminders: [90m],
+    moves: [
+      Move { ..move("2027-01-12T18:00", "2027-01-13T19:00"), title: "Glazing, part 1" },
+      Move { ..move("2027-01-19T18:00", "2027-01-20T19:00"), title: "" },
+    ],
+  }
+}
+
+// Returns what each event has from its first alarm to its end.
+fn alarms_by_event(series: Series) -> List<Text> {
+  file(series).split_text("BEGIN:VEVENT").list()[1..].map(part => {
+    event = part.cut_text("END:VEVENT").0
+    "{event[event.find_bytes("BEGIN:VALARM") else event.size..]}"
+  })
+}
+
+test "a moved session has the alarm too, with its own title or a stand-in" {
+  expect alarms_by_event(with_titled_moves()) == [
+    alarm("-PT1H30M", "Pottery"),
+    alarm("-PT1H30M", `Glazing\, part 1`),
+    alarm("-PT1H30M", "Reminder"),
+  ]
+
+  expect lines_of(file(with_titled_moves()), "DESCRIPTION").size == 3
+  expect alarms_by_event(Series { ..with_titled_moves(), title: "" })[0]
+    == alarm("-PT1H30M", "Reminder")
+}
+
+test "a cancelled session has no alarm, whether or not it's moved" {
+  cancelled = "2027-01-05T18:00 2027-01-12T18:00".words().map(at)
+  series = Series { ..with_titled_moves(), cancelled }
+  expect lines_of(file(series), "DTSTART").map(line => "{line.cut(':').1 else ""}")
+    == ["20270105T180000", "20270113T190000", "20270120T190000", "20270105T180000"]
+  expect alarms_by_event(series)
+    == [alarm("-PT1H30M", "Pottery"), "", alarm("-PT1H30M", "Reminder"), ""]
+}
+
+test "a series that's cancelled as a whole has no alarm" {
+  expect alarms_by_event(Series { ..with_titled_moves(), is_cancelled: true }) == ["", "", ""]
+}
+
 test "a reminder is a whole number of seconds from zero to 28 days, even in a cancelled series" {
   series = Series { ..pottery(january), reminders: [0s, 672h], is_cancelled: each(false, true) }
   expect problem_with(series) is none
@@ -410,7 +492,8 @@ fn file_with(text: Str, field: Int) -> Text {
     7 => Series { ..pottery(), organizer: Person { email: "a@b", name: text } }
     8 => Series { ..pottery(), organizer: Person { email: "{text}@{text}" } }
     9 => Series { ..pottery(), attendees: [Person { email: "a@b", name: text }] }
-    else => Series { ..pottery(), attendees: [Person { email: "{text}@{text}" }] }
+    10 => Series { ..pottery(), attendees: [Person { email: "{text}@{text}" }] }
+    else => Series { ..pottery(), title: text, reminders: [15m] }
   }
 
   file(series)
@@ -428,7 +511,7 @@ const spaces_and_controls: List<Char> = List
   .filter(c => c.is_space() or c.is_unsafe_to_print())
 
 test "no space or control character in any field adds a line, wherever a reader ends its lines" {
-  field = each(0..=10)
+  field = each(0..=11)
   usual = line_breaks_in(file_with("ab", field))
   for c in spaces_and_controls {
     // The claims on `write` say which of these it may refuse.

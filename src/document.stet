@@ -125,6 +125,7 @@ fn write_event(edit out: Lines, entry: Entry, event: Event) {
   if entry.series.organizer is some(organizer) { write_people(edit out, "ORGANIZER", [organizer]) }
   write_people(edit out, "ATTENDEE", entry.series.attendees)
   proof if event.replaces is none { shows_the_starts(out.reading().current, entry) }
+  if not event.is_cancelled { write_alarms(edit out, entry.reminders, event.title) }
   out.add(property.marker("END", "VEVENT"))
 }
 
@@ -209,4 +210,17 @@ fn write_text(edit out: Lines, name: Str, value: Str) {
   claim out.reading() == (old out).reading().plus(name, faithful.unless_empty(value))
 
   if not value.is_empty() { out.add(property.plain(name, values.text(value))) }
+}
+
+fn write_alarms(edit out: Lines, reminders: [Duration], title: Str) {
+  for reminder in reminders { write_alarm(edit out, reminder, title) }
+}
+
+// An alarm that's displayed has to have a description.
+fn write_alarm(edit out: Lines, reminder: Duration, title: Str) {
+  out.add(property.marker("BEGIN", "VALARM"))
+  out.add(property.plain("ACTION", values.exact_text("DISPLAY")))
+  out.add(property.plain("TRIGGER", "-{values.duration(reminder)}"))
+  write_text(edit out, "DESCRIPTION", if title.is_empty() { "Reminder" } else { title })
+  out.add(property.marker("END", "VALARM"))
 }

@@ -16,6 +16,9 @@ pub type Entry {
   pub readonly clocks: TimeZone,
   pub readonly span: Span,
   pub readonly recurrence: Recurrence,
+
+  // The series' reminders, once each and longest first.
+  pub readonly reminders: List<Duration>,
 }
   claim every start: LocalTime { @recurrence.yields(start) == @series.starts.has(start) }
   claim @series.starts.has(@recurrence.first()) and @series.starts.has(@recurrence.last())
@@ -161,7 +164,7 @@ fn entry_for(uid: Str, series: Series) -> Entry {
   // On the night that the clocks skip 02:30, excluding it would also remove a session at 03:30.
   instants = Set.of(starts.filter_map(start => clocks.instant(start)))
   recurrence = search.best_recurrence(starts, start => clocks.may_shift_onto(start, instants))
-  Entry { uid, series, clocks, span, recurrence }
+  Entry { uid, series, clocks, span, recurrence, reminders: longest_first(series.reminders) }
 }
 
 // Sorts the starts, and drops any repeats.
@@ -172,4 +175,11 @@ fn in_order(starts: [LocalTime]) -> List<LocalTime> {
   var sorted = starts.sorted_by(start => (start.date, start.time))
   sorted.dedup()
   sorted
+}
+
+// Drops any repeats too.
+fn longest_first(reminders: [Duration]) -> List<Duration> {
+  var sorted = reminders.sorted()
+  sorted.dedup()
+  sorted.reversed()
 }

@@ -6,7 +6,8 @@ import ./overrides
 import ./valid
 import ./values { with_line_feeds }
 
-// Compares all that's written but the identifier, the revision and the time of change.
+// Compares all that's written but the identifier, the revision and the time of change. A series
+// that's cancelled as a whole has no alarms, so its reminders aren't written.
 pub fn is_same(a: Series, b: Series) -> Bool {
   proved require valid.moves_are_sound(a) and valid.moves_are_sound(b)
   claim result == history.say_the_same(a, b)
@@ -20,6 +21,7 @@ pub fn is_same(a: Series, b: Series) -> Bool {
     and a.organizer.map(as_written) == b.organizer.map(as_written)
     and a.attendees.map(as_written) == b.attendees.map(as_written)
     and Set.of(a.starts) == Set.of(b.starts)
+    and (a.is_cancelled or Set.of(a.reminders) == Set.of(b.reminders))
     and own_events(a) == own_events(b)
 }
 

@@ -86,7 +86,13 @@ pub spec fn say_the_same(a: Series, b: Series) -> Bool {
     and a.organizer.map(person_value) == b.organizer.map(person_value)
     and a.attendees.map(person_value) == b.attendees.map(person_value)
     and (every start: LocalTime { a.starts.has(start) == b.starts.has(start) })
+    and (every reminder: Duration { has_alarm(a, reminder) == has_alarm(b, reminder) })
     and every start: LocalTime { event_at(a, start) == event_at(b, start) }
+}
+
+// Whether the series' own event has an alarm for this reminder. If it hasn't, no other event has.
+pub spec fn has_alarm(series: Series, reminder: Duration) -> Bool {
+  series.reminders.has(reminder) and not series.is_cancelled
 }
 
 pub spec data Override {

@@ -8,7 +8,18 @@ import ./helpers { at, file, lines_of, pottery }
 type Day = Int where 1 <= it <= 5
 
 data Session { is_listed: Bool, moved_to: Day?, is_cancelled: Bool }
-data Plan { sessions: [Session; 4], is_cancelled: Bool, is_renamed: Bool, is_reversed: Bool }
+
+data Plan {
+  sessions: [Session; 4],
+  is_cancelled: Bool,
+  is_renamed: Bool,
+  is_reversed: Bool,
+  reminders: Reminders,
+}
+
+// Each is a number of hours.
+type Hours = Int where 1 <= it <= 2
+type Reminders = List<Hours> where it.size <= 3
 
 // `plan` is none if the series is missing, and the update is at 18:00 on `day`.
 data Step { plan: Plan?, day: Day }
@@ -19,6 +30,7 @@ fn start_on(day: Int) -> LocalTime { at("2027-01-0{day}T18:00") }
 fn series_of(plan: Plan) -> Series {
   var series = Series { ..pottery(""), time_zone: "UTC", is_cancelled: plan.is_cancelled }
   if plan.is_renamed { series.title = "Clay" }
+  series.reminders = plan.reminders.map(hours => hours * 1h)
   for index, session in plan.sessions {
     if not session.is_listed { continue }
     start = start_on(index + 1)
@@ -31,6 +43,7 @@ fn series_of(plan: Plan) -> Series {
     series.starts.reverse()
     series.moves.reverse()
     series.cancelled.reverse()
+    series.reminders.reverse()
   }
 
   series
@@ -137,6 +150,14 @@ test "each update agrees with the model, and its file replaces any earlier one" 
       }
     }
 
+    // Each event alerts once for each reminder, unless it's cancelled.
+    triggers =
+      [2, 1].filter(hours => model.reminders.has(hours)).map(hours => "TRIGGER:-PT{hours}H")
+    for _, event in events {
+      expect event.says.filter(line => line.starts_with("TRIGGER"))
+        == if event.says.has("STATUS:CANCELLED") { List<Text>() } else { triggers }
+    }
+
     if content_of(latest) == content_of(earlier) {
       expect file(latest) == file(earlier)
     } else {
@@ -148,4 +169,16 @@ test "each update agrees with the model, and its file replaces any earlier one" 
     imports.push(events)
     earlier = latest
   }
+}
+
+// A drawn run seldom has a step that changes nothing else.
+test "other reminders raise the revision exactly when they change the events" (
+  plan: Plan,
+  reminders: Reminders,
+) {
+  earlier = series_of(with_a_session(plan))
+  today = series_of(with_a_session(Plan { ..plan, reminders }))
+  [latest] = update([earlier], [today], earlier.updated) else panic("a series stays")
+  expect content_of(latest) == content_of(today)
+  expect latest.revision == if content_of(today) == content_of(earlier) { 0 } else { 1 }
 }

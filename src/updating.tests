@@ -62,6 +62,7 @@ fn in_full() -> Series {
     ],
     moves: [move("2027-01-12T18:00", "2027-01-13T18:00")],
     cancelled: [at("2027-01-19T18:00"), at("2027-01-26T18:00")],
+    reminders: [15m, 24h],
   }
 }
 
@@ -86,6 +87,7 @@ test "another way to say the same isn't a change" {
     },
     Series { ..earlier, moves: [move("2027-01-26T18:00", "2027-01-26T18:00"), moved] },
     Series { ..earlier, cancelled: earlier.cancelled.reversed() + earlier.cancelled },
+    Series { ..earlier, reminders: [24h, 15m, 24h] },
   )
 
   expect updated(earlier, today) == earlier
@@ -94,6 +96,14 @@ test "another way to say the same isn't a change" {
 test "cancelling a moved session of a series that's cancelled as a whole isn't a change" {
   earlier = Series { ..with_two_moves(), is_cancelled: true }
   expect updated(earlier, Series { ..earlier, cancelled: [at("2027-01-12T18:00")] }) == earlier
+}
+
+test "new reminders aren't a change to a cancelled series until it comes back" {
+  earlier = Series { ..with_two_moves(), reminders: [15m], is_cancelled: true }
+  today = Series { ..earlier, reminders: [1h] }
+  expect updated(earlier, today) == earlier
+  expect lines_of(file(updated(earlier, Series { ..today, is_cancelled: false })), "TRIGGER")
+    == ["TRIGGER:-PT1H", "TRIGGER:-PT1H", "TRIGGER:-PT1H"]
 }
 
 test "a change to anything that's written raises the revision" {
@@ -118,6 +128,9 @@ test "a change to anything that's written raises the revision" {
     Series { ..earlier, moves: [moved, move("2027-01-05T18:00", "2027-01-05T18:00")] },
     Series { ..earlier, cancelled: earlier.cancelled + [moved.from] },
     Series { ..earlier, is_cancelled: true },
+    Series { ..earlier, reminders: [] },
+    Series { ..earlier, reminders: [15m, 23h] },
+    Series { ..earlier, reminders: [15m, 24h, 0s] },
   )
 
   expect updated(earlier, today) == Series { ..today, revision: 1, updated: new_year() }

@@ -53,6 +53,7 @@ def read(data):
         elif name == "END":
             assert stack.pop().kind == value
         else:
+            assert not stack[-1].children, "properties come before any inner component"
             parameters = {key: quoted or bare
                           for key, quoted, bare in re.findall(PARAMETER, parts["all"])}
             stack[-1].properties.setdefault(name, []).append(Property(parameters, value))
@@ -83,6 +84,15 @@ def duration(value):
     units = {"H": 3600, "M": 60, "S": 1}
     parts = re.findall(r"(\d+)([HMS])", value)
     return timedelta(seconds=sum(int(count) * units[unit] for count, unit in parts))
+
+
+def alarm(component):
+    """Returns how long before its event's start an alarm goes off, and what it displays."""
+    assert component.kind == "VALARM" and not component.children
+    assert list(component.properties) == ["ACTION", "TRIGGER", "DESCRIPTION"]
+    action, trigger, description = map(component.one, component.properties)
+    assert action.value == "DISPLAY" and trigger.value.startswith("-") and not trigger.parameters
+    return duration(trigger.value[1:]), text(description.value)
 
 
 def date_time(value):

@@ -84,6 +84,13 @@ def make_length(rng):
     return rng.choice([0, 59, 3600, 3605, 5400, rng.randrange(86_400), rng.randrange(300 * 86_400)])
 
 
+def make_reminders(rng):
+    """Returns some numbers of seconds, in any order and often with repeats."""
+    longest = 28 * 86_400
+    choices = [0, 59, 900, 3605, 86_400, longest, rng.randint(0, longest)]
+    return rng.choices(choices, k=rng.choice([0, 1, 2, 5]))
+
+
 def make_series(rng, number, year=2011):
     """Returns a series, and how many exceptions the rule that it was made from would need."""
     name = rng.choice(ZONES)
@@ -122,6 +129,7 @@ def make_series(rng, number, year=2011):
         "attendees": [make_person(rng) for _ in range(rng.randint(0, 3))],
         "cancelled": [start.isoformat() for start in cancelled],
         "is_cancelled": rng.random() < 0.1,
+        "reminders": make_reminders(rng),
     }
     return series, None if crosses_gap else len(starts ^ set(planned))
 
@@ -237,6 +245,11 @@ def check_details(event, expected, starts, clocks):
     for name, key in [("SUMMARY", "title"), ("LOCATION", "location"), ("DESCRIPTION", "description")]:
         texts = [ical.text(found.value) for found in event.all(name)]
         assert texts == ([with_line_feeds(expected[key])] if expected[key] else [])
+
+    reminders = [] if expected["is_cancelled"] else sorted(set(expected["reminders"]), reverse=True)
+    shown = with_line_feeds(expected["title"]) or "Reminder"
+    assert ([ical.alarm(child) for child in event.children]
+            == [(timedelta(seconds=seconds), shown) for seconds in reminders])
 
     organizers = [expected["organizer"]] if expected["organizer"] else []
     for role, people in [("ORGANIZER", organizers), ("ATTENDEE", expected["attendees"])]:

@@ -8,7 +8,7 @@ import zone { LocalTime }
 data CalendarInput { domain: Text, all_series: List<SeriesInput> }
 CalendarInput is Json
 
-// Lengths and `updated` are in seconds, and a person is an address and a name.
+// Lengths, reminders and `updated` are in seconds, and a person is an address and a name.
 data SeriesInput {
   id: Text,
   title: Text,
@@ -24,6 +24,7 @@ data SeriesInput {
   attendees: List<(Text, Text)>,
   cancelled: List<Text>,
   is_cancelled: Bool,
+  reminders: List<Int>,
 }
 
 data MoveInput { from: Text, to: Text, length: Int?, title: Text?, location: Text? }
@@ -48,6 +49,7 @@ fn series(input: SeriesInput) -> Series {
     attendees: input.attendees.map(((email, name)) => Person { email, name }),
     cancelled: input.cancelled.map(start => local(start)),
     is_cancelled: input.is_cancelled,
+    reminders: input.reminders.map(seconds => Duration.from_seconds(seconds)),
   }
 }
 

@@ -106,9 +106,15 @@ pub fn write(domain: Str, all_series: [Series]) -> Text fails BadDomain | BadSer
     faithful.are_events_of(events_in(result.bytes), domain, all_series)
   }
 
+  // Nobody is called to a class that isn't taking place.
+  claim if succeeds {
+    every event in events_in(result.bytes) { event.status == [] or event.alarms == [] }
+  }
+
   entries = entry.all(domain, all_series)
   text = document.text(entries)
   proof document.are_the_series(events_in(text.bytes), entries, domain, all_series)
+  proof faithful.cancelled_events_are_silent(events_in(text.bytes), domain, all_series)
   text
 }
 

@@ -7,7 +7,7 @@ import ./faithful
 import ./lines { Lines }
 import ./overrides
 import ./property { person_value, time_value }
-import ./reader/events { Component, events_in }
+import ./reader/events { Component, Reading, events_in }
 import ./reader/field { Value }
 import ./reader/folding { is_folded }
 import ./reader/sessions
@@ -86,6 +86,7 @@ spec fn says(found: Component, entry: Entry, event: Event) -> Bool {
   faithful.belongs_to(found, event.uid.bytes, entry.series)
     and faithful.has_details(found, event.length, event.title, event.location)
     and found.status == faithful.status(event.is_cancelled)
+    and faithful.has_alarms(found, entry.series.reminders, event.title)
     and found.dtstart == [time_value(entry.clocks.name, event.start)]
     and match event.replaces {
       some(original) => found.recurrence_id == [time_value(entry.clocks.name, original)]
@@ -124,8 +125,9 @@ fn write_event(edit out: Lines, entry: Entry, event: Event) {
   write_text(edit out, "DESCRIPTION", entry.series.description)
   if entry.series.organizer is some(organizer) { write_people(edit out, "ORGANIZER", [organizer]) }
   write_people(edit out, "ATTENDEE", entry.series.attendees)
-  proof if event.replaces is none { shows_the_starts(out.reading().current, entry) }
   if not event.is_cancelled { write_alarms(edit out, entry.reminders, event.title) }
+  proof has_the_alarms(out.reading().current, entry, event)
+  proof if event.replaces is none { shows_the_starts(out.reading().current, entry) }
   out.add(property.marker("END", "VEVENT"))
 }
 
@@ -213,14 +215,45 @@ fn write_text(edit out: Lines, name: Str, value: Str) {
 }
 
 fn write_alarms(edit out: Lines, reminders: [Duration], title: Str) {
-  for reminder in reminders { write_alarm(edit out, reminder, title) }
+  proved require out.reading().is_in_event() and valid.is_text(title.bytes)
+  proved require every reminder in reminders { reminder >= 0s }
+  claim out.reading() == (old out).reading().with_alarms(alarms(reminders, title))
+
+  for at, reminder in reminders {
+    invariant out.reading() == (old out).reading().with_alarms(alarms(reminders[..at], title))
+
+    write_alarm(edit out, reminder, title)
+  }
+}
+
+spec fn alarms(reminders: [Duration], title: Str) -> List<Component> {
+  reminders.map(reminder => faithful.alarm(reminder, title))
 }
 
 // An alarm that's displayed has to have a description.
 fn write_alarm(edit out: Lines, reminder: Duration, title: Str) {
+  proved require out.reading().is_in_event() and valid.is_text(title.bytes) and reminder >= 0s
+  claim out.reading() == (old out).reading().with_alarms([faithful.alarm(reminder, title)])
+
   out.add(property.marker("BEGIN", "VALARM"))
+  prove out.reading() == Reading {
+    events: (old out).reading().events,
+    kind: :text("VALARM"),
+    outer: (old out).reading().current,
+  }
+
+  spec begun = out.reading()
   out.add(property.plain("ACTION", values.exact_text("DISPLAY")))
-  out.add(property.plain("TRIGGER", "-{values.duration(reminder)}"))
+  prove out.reading() == begun.plus("ACTION", [:text("DISPLAY")])
+  write_trigger(edit out, reminder)
   write_text(edit out, "DESCRIPTION", if title.is_empty() { "Reminder" } else { title })
+  prove out.reading() == Reading { ..begun, current: faithful.alarm(reminder, title) }
   out.add(property.marker("END", "VALARM"))
+}
+
+fn write_trigger(edit out: Lines, reminder: Duration) {
+  proved require reminder >= 0s
+  claim out.reading() == (old out).reading().plus("TRIGGER", [:seconds(-reminder.seconds())])
+
+  out.add(property.plain("TRIGGER", "-{values.duration(reminder)}"))
 }

@@ -27,6 +27,7 @@ pub type Entry {
     and @clocks.name == @series.time_zone
   claim valid.has_valid_fields(@series, @clocks) and valid.moves_are_sound(@series)
   claim valid.cancels_only_starts(@series)
+  claim valid.are_reminders(@series.reminders) and is_longest_first(@reminders, @series.reminders)
   claim @span.covers_series(@series, @clocks)
 
 // One VEVENT. It's the whole series, unless it `replaces` one session.
@@ -179,7 +180,18 @@ fn in_order(starts: [LocalTime]) -> List<LocalTime> {
 
 // Drops any repeats too.
 fn longest_first(reminders: [Duration]) -> List<Duration> {
+  claim is_longest_first(result, reminders)
+
   var sorted = reminders.sorted()
   sorted.dedup()
+  prove every reminder: Duration { sorted.has(reminder) == reminders.has(reminder) }
+  prove every at, reminder in sorted { sorted.reversed()[sorted.size - 1 - at] == reminder }
   sorted.reversed()
+}
+
+pub spec fn is_longest_first(sorted: [Duration], reminders: [Duration]) -> Bool {
+  (every reminder: Duration { sorted.has(reminder) == reminders.has(reminder) })
+    and every at, reminder in sorted {
+      every before in 0..at { sorted[before] > reminder }
+    }
 }

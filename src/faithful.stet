@@ -60,6 +60,8 @@ pub spec fn belongs_to(event: Component, uid: [u8], series: Series) -> Bool {
     and event.description == unless_empty(series.description)
     and event.organizer == organizers
     and event.attendee == series.attendees.map(person_value)
+    and event.action == []
+    and event.trigger == []
     and event.others == []
 }
 
@@ -68,6 +70,7 @@ pub spec fn is_whole(event: Component, series: Series) -> Bool {
   event.recurrence_id == []
     and event.status == status(series.is_cancelled)
     and has_details(event, series.length, series.title, series.location)
+    and has_alarms(event, series.reminders, series.title)
     and TimeZone.named(series.time_zone) is some(clocks)
     and has_sessions(event, clocks, series.starts)
 }
@@ -123,6 +126,7 @@ pub spec fn is_move(event: Component, move: Move, series: Series) -> Bool {
       move.title else series.title,
       move.location else series.location,
     )
+    and has_alarms(event, series.reminders, move.title else series.title)
 }
 
 pub spec fn happens_once(event: Component) -> Bool {
@@ -136,10 +140,46 @@ pub spec fn has_details(event: Component, length: Duration, title: Str, location
     and event.location == unless_empty(location)
 }
 
+// Unless it's cancelled, the event has an alarm for each reminder and no other. Each goes off
+// earlier than the next, so none is repeated.
+pub spec fn has_alarms(event: Component, reminders: [Duration], title: Str) -> Bool {
+  opaque
+  if event.status == status(true) { return event.alarms == [] }
+
+  (every reminder in reminders { event.alarms.has(alarm(reminder, title)) })
+    and (every found in event.alarms { reminders.any(reminder => found == alarm(reminder, title)) })
+    and every at, found in event.alarms {
+      every before in 0..at { is_earlier(event.alarms[before], found) }
+    }
+}
+
+// It has these three lines and no other.
+pub spec fn alarm(reminder: Duration, title: Str) -> Component {
+  Component {
+    action: [:text("DISPLAY")],
+    trigger: [:seconds(-reminder.seconds())],
+    description: unless_empty(if title.size == 0 { "Reminder" } else { title }),
+  }
+}
+
+pub spec fn is_earlier(a: Component, b: Component) -> Bool {
+  a.trigger is [:seconds(first)] and b.trigger is [:seconds(second)] and first < second
+}
+
 pub spec fn status(is_cancelled: Bool) -> List<Value> {
   if is_cancelled { [:text("CANCELLED")] } else { [] }
 }
 
 pub spec fn unless_empty(text: Str) -> List<Value> {
   if text.size == 0 { [] } else { [:text(values.as_delivered(text.bytes))] }
+}
+
+pub proof fn cancelled_events_are_silent(found: [Component], domain: Str, all_series: [Series]) {
+  require are_events_of(found, domain, all_series)
+  claim every event in found { event.status == [] or event.alarms == [] }
+
+  if all_series.last() is some(series) {
+    at = found.size - 1 - overrides(series).size
+    cancelled_events_are_silent(found[..at], domain, all_series[..all_series.size - 1])
+  }
 }

@@ -43,6 +43,12 @@ proof fn shows_the_starts(found: Component, entry: Entry) {
   }
 }
 
+proof fn has_the_alarms(found: Component, entry: Entry, event: Event) {
+  require found.status == faithful.status(event.is_cancelled)
+  require found.alarms == if event.is_cancelled { [] } else { alarms(entry.reminders, event.title) }
+  claim faithful.has_alarms(found, entry.series.reminders, event.title)
+}
+
 pub proof fn are_the_series(
   found: [Component],
   entries: [Entry],

@@ -1,4 +1,4 @@
-// How a calendar app finds the events in a file, by RFC 5545, section 3.6.1.
+// How a calendar app finds the events in a file, by RFC 5545, sections 3.6.1 and 3.6.6.
 import ./field { Field, Value, read_field }
 import ./folding
 
@@ -19,7 +19,12 @@ pub spec data Component {
   description: List<Value> = [],
   organizer: List<Value> = [],
   attendee: List<Value> = [],
+  action: List<Value> = [],
+  trigger: List<Value> = [],
   others: List<Value> = [],
+
+  // Each VALARM that's inside it, in order.
+  alarms: List<Component> = [],
 }
 
 pub spec fn Component.plus(self, name: [u8], values: [Value]) -> Component {
@@ -44,6 +49,8 @@ pub spec fn Component.plus(self, name: [u8], values: [Value]) -> Component {
 
   if name == "ORGANIZER" { return Component { ..self, organizer: @organizer + values } }
   if name == "ATTENDEE" { return Component { ..self, attendee: @attendee + values } }
+  if name == "ACTION" { return Component { ..self, action: @action + values } }
+  if name == "TRIGGER" { return Component { ..self, trigger: @trigger + values } }
   Component { ..self, others: @others + values }
 }
 
@@ -57,6 +64,9 @@ pub spec data Reading {
   events: List<Component> = [],
   kind: Value? = none,
   current: Component = Component {},
+
+  // The event that's still open, if `current` is one of its alarms.
+  outer: Component? = none,
 }
 
 pub spec fn read_lines(lines: [List<u8>]) -> Reading {
@@ -65,9 +75,20 @@ pub spec fn read_lines(lines: [List<u8>]) -> Reading {
 }
 
 pub spec fn Reading.after(self, field: Field) -> Reading {
-  if field.name == "BEGIN" { return Reading { events: @events, kind: field.value } }
+  if field.name == "BEGIN" {
+    is_alarm = field.value == :text("VALARM") and @kind == some(:text("VEVENT"))
+    outer = if is_alarm { some(@current) } else { none }
+    return Reading { events: @events, kind: field.value, outer }
+  }
+
   if field.name != "END" {
     return Reading { ..self, current: @current.plus(field.name, [field.value]) }
+  }
+
+  if field.value == :text("VALARM") and @outer is some(event) {
+    return Reading { events: @events, kind: :text("VEVENT"), current: event }.with_alarms([
+      @current,
+    ])
   }
 
   if field.value != :text("VEVENT") or @kind != some(field.value) {
@@ -80,3 +101,9 @@ pub spec fn Reading.after(self, field: Field) -> Reading {
 pub spec fn Reading.plus(self, name: Str, values: [Value]) -> Reading {
   Reading { ..self, current: @current.plus(name.bytes, values) }
 }
+
+pub spec fn Reading.with_alarms(self, alarms: [Component]) -> Reading {
+  Reading { ..self, current: Component { ..@current, alarms: @current.alarms + alarms } }
+}
+
+pub spec fn Reading.is_in_event(self) -> Bool { @kind == some(:text("VEVENT")) and @outer is none }

@@ -46,6 +46,7 @@ pub spec fn read_value(name: [u8], parameters: [u8], wire: [u8]) -> Value? {
   if name == "DTSTAMP" { return :instant(try value.read_instant(wire)) }
   if name == "SEQUENCE" { return :number(try value.number(wire)) }
   if name == "DURATION" { return :seconds(try value.read_duration(wire)) }
+  if name == "TRIGGER" { return :seconds(try value.read_signed_duration(wire)) }
   if name == "RRULE" { return :repeat(try read_repeat(wire)) }
   :text(value.read_text(wire))
 }

@@ -82,6 +82,12 @@ pub spec fn read_duration(wire: [u8]) -> Int? {
   (hours else 0) * 3600 + (minutes else 0) * 60 + (seconds else 0)
 }
 
+// The same, where it may be negative.
+pub spec fn read_signed_duration(wire: [u8]) -> Int? {
+  size = wire.strip_prefix("-") else return read_duration(wire)
+  -(try read_duration(size))
+}
+
 // Takes a number and its unit off the front, if they're there.
 pub spec fn leading(wire: [u8], unit: u8) -> (Int?, [u8]) {
   (digits, after) = wire.cut(unit)

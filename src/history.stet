@@ -22,6 +22,7 @@ pub spec fn is_listed(next: Series, earlier: [Series], today: Series, now: Momen
   opaque
   next.id == today.id
     and (every start: LocalTime { takes_place(next, start) == takes_place(today, start) })
+    and has_reminders_of(next, today)
     and (next == today or earlier.any(series => series.id == today.id))
     and every series in earlier {
       if series.id == today.id { follows(series, next, now) }
@@ -31,13 +32,20 @@ pub spec fn is_listed(next: Series, earlier: [Series], today: Series, now: Momen
 // What becomes of a series that's missing from it: only the sessions that have begun are left.
 pub spec fn is_missing(next: Series, earlier: Series, now: Moment) -> Bool {
   opaque
-  follows(earlier, next, now) and every start: LocalTime {
+  follows(earlier, next, now) and has_reminders_of(next, earlier) and every start: LocalTime {
     takes_place(next, start) == (takes_place(earlier, start) and has_begun(earlier, start, now))
   }
 }
 
 pub spec fn takes_place(series: Series, start: LocalTime) -> Bool {
   series.starts.has(start) and not series.is_cancelled and not series.cancelled.has(start)
+}
+
+// Unless it's cancelled as a whole, it has the same reminders as `source`, in any order.
+pub spec fn has_reminders_of(next: Series, source: Series) -> Bool {
+  next.is_cancelled or every reminder: Duration {
+    next.reminders.has(reminder) == source.reminders.has(reminder)
+  }
 }
 
 pub spec fn has_begun(series: Series, start: LocalTime, now: Moment) -> Bool {

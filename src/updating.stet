@@ -94,7 +94,7 @@ fn next_version(earlier: Series, today: Series?, now: Moment, edit zones: Zones)
 
   claim if succeeds {
     match today {
-      some(series) => every start: LocalTime {
+      some(series) => history.has_reminders_of(result, series) and every start: LocalTime {
         history.takes_place(result, start) == history.takes_place(series, start)
       }
       none => history.is_missing(result, earlier, now)
@@ -124,6 +124,7 @@ fn continued(earlier: Series, today: Series) -> Series {
   proved require valid.moves_are_sound(today) and valid.cancels_only_starts(today)
   claim if succeeds {
     result.id == today.id
+      and result.reminders == today.reminders
       and valid.moves_are_sound(result)
       and history.keeps_events(earlier, result)
   }
@@ -167,6 +168,7 @@ fn discontinued(series: Series, now: Moment, clocks: TimeZone) -> Series {
   proved require valid.moves_are_sound(series)
     and identical(TimeZone.named(series.time_zone), some(clocks))
   claim result.id == series.id
+    and result.reminders == series.reminders
     and valid.moves_are_sound(result)
     and history.keeps_events(series, result)
   claim every start: LocalTime {
@@ -205,6 +207,8 @@ fn revised(earlier: Series, take next: Series, now: Moment, edit zones: Zones) -
       history.takes_place(result, start) == history.takes_place(old next, start)
     }
   }
+
+  claim if succeeds { history.has_reminders_of(result, old next) }
 
   if content.is_same(earlier, next) { return earlier }
 

@@ -7,7 +7,7 @@ import ./faithful
 import ./lines { Lines }
 import ./overrides
 import ./property { person_value, time_value }
-import ./reader/events { Component, Reading, events_in }
+import ./reader/events { Component, events_in }
 import ./reader/field { Value }
 import ./reader/folding { is_folded }
 import ./reader/sessions
@@ -236,18 +236,9 @@ fn write_alarm(edit out: Lines, reminder: Duration, title: Str) {
   claim out.reading() == (old out).reading().with_alarms([faithful.alarm(reminder, title)])
 
   out.add(property.marker("BEGIN", "VALARM"))
-  prove out.reading() == Reading {
-    events: (old out).reading().events,
-    kind: :text("VALARM"),
-    outer: (old out).reading().current,
-  }
-
-  spec begun = out.reading()
   out.add(property.plain("ACTION", values.exact_text("DISPLAY")))
-  prove out.reading() == begun.plus("ACTION", [:text("DISPLAY")])
   write_trigger(edit out, reminder)
   write_text(edit out, "DESCRIPTION", if title.is_empty() { "Reminder" } else { title })
-  prove out.reading() == Reading { ..begun, current: faithful.alarm(reminder, title) }
   out.add(property.marker("END", "VALARM"))
 }
 

@@ -136,7 +136,6 @@ pub fn all(domain: Str, all_series: [Series]) -> List<Entry> {
     }
 
     uid = series.id + "@" + domain
-    prove valid.lacks_controls(domain)
 
     // An id and a domain that have no control characters make an identifier that has none.
     prove if valid.lacks_controls(series.id) { valid.is_text(uid.bytes) }

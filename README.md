@@ -27,6 +27,7 @@ fn main() {
     updated: Clock.now(),
     attendees: [Person { email: "ann@example.org", name: "Ann Lee" }],
     moves: [Move { from: local("2027-01-26T18:00"), to: local("2027-01-27T19:00") }],
+    reminders: [2h],
   }
 
   io.write_stdout(calendar_file.write("example.com", [pottery]))
@@ -46,6 +47,14 @@ and these for the moved session:
     DTSTART;TZID=Europe/Berlin:20270127T190000
     RECURRENCE-ID;TZID=Europe/Berlin:20270126T180000
 
+Both events end with the reminder:
+
+    BEGIN:VALARM
+    ACTION:DISPLAY
+    TRIGGER:-PT2H
+    DESCRIPTION:Pottery
+    END:VALARM
+
 - **Starts** are times on the zone's clocks. For a Moment, use `Zone.to_local`. But when the clocks
   go back, a time that they show twice means the first, so a session in the repeated hour would be
   shown too early. Write a series that has one in the zone "UTC".
@@ -53,6 +62,9 @@ and these for the moved session:
   length, title or location.
 - **A cancelled session** stays in `starts` too, and `cancelled` lists its original start.
   `is_cancelled` cancels the whole series.
+- **A reminder** is how long before each session an app should alert the customer, in whole seconds
+  from zero to 28 days (`672h`). A moved session reminds at its new time, and a cancelled one doesn't.
+- **Some apps ignore the alarms in a file,** so don't rely on a reminder reaching every customer.
 - **Everyone who gets a file can read its attendees,** so give each customer their own.
 - **`write` fails** with `BadDomain`, or with `BadSeries`, which has the series' id and a `Problem`.
   Both print as a sentence.
@@ -89,7 +101,7 @@ fn publish(today: [Series]) {
 - **A series that's missing from today's list stays,** and its sessions that haven't begun are
   cancelled. If none has begun, it's cancelled as a whole.
 - **`update` sets `revision` and `updated`** when a series' events change. Yours count only for a new
-  series.
+  series. Other reminders are a change, unless the series stays cancelled as a whole.
 - **A session that was ever moved or cancelled keeps its own event,** so the result may have moves and
   cancellations that today's list doesn't. That series' time zone can no longer change.
 - **Keep one list for each calendar,** run one round on it at a time, and always use the same domain.
@@ -131,6 +143,9 @@ the description of RFC 5545 in [src/reader/](src/reader/), and
   one. That original is a start that the series shows, and no start is moved twice.
 - **A cancelled session's event is the same, with STATUS:CANCELLED,** at its original start unless
   it's moved. Every event of a cancelled series has that status, and no other event has one.
+- **An event that isn't cancelled has one alarm for each of its series' reminders,** longest first,
+  and no other. An alarm has just its ACTION, its TRIGGER, and the event's title or "Reminder".
+- **A cancelled event has no alarm.**
 - **An identifier reads back as the id, an @ and the domain,** and no two series in a file share one.
 - **Titles, locations, descriptions, names and addresses read back as they were supplied,** with each
   line break as a line feed. So do lengths, revisions and, to the second, `updated`. An event has
@@ -148,6 +163,8 @@ says what has to be in it. For every call that succeeds:
   revision plus one, and the time of the update.
 - **A series in today's list has exactly today's uncancelled sessions left uncancelled.** A missing
   one keeps just those of its uncancelled sessions that began before the update, by their moved times.
+- **A series in today's list has today's reminders, and a missing one keeps its own,** in some order,
+  unless it comes back cancelled as a whole.
 
 **`load` returns exactly the list that `save` was given.**
 
@@ -162,6 +179,8 @@ says what has to be in it. For every call that succeeds:
   zone, up to 2100.
 - They don't show that src/reader/ has understood the RFC, or that the text keeps to the RFC's
   grammar where that reader is lenient, as with a repeated part of a rule. The tests below check that.
+- The series' own event keeps its alarms when single sessions are cancelled. Such a session is silent
+  in an app that lets its own event replace the series', alarms included, as RFC 5545 has it.
 - That reader shows an added date that's earlier than DTSTART, which a strict app might drop.
 - "Say the same" is defined on two series' fields, as the events would give them. That it agrees with
   the bytes of their files is only tested.
@@ -182,13 +201,15 @@ written as they are.
 - **That excluding a skipped time can't remove a real session** in an app that shifts such times.
 - **That no field adds a line for a reader that also ends one at U+0085, U+2028 or U+2029,** as
   python-dateutil does.
+- **That alarms come after an event's other lines,** and the order of an alarm's own three.
 - **That the latest file replaces whatever an app imported from earlier ones.** Drawn runs of updates
   compare each file with all those before it, and with a plain model
   ([src/history.tests](src/history.tests)).
-- **That an updated series has today's details and moves,** that a kept event goes back to its
+- **That an updated series has today's other details and moves,** that a kept event goes back to its
   original start, and when a missing series is cancelled as a whole.
 - **That `update` refuses nothing else,** and that `load` refuses text that's cut short or isn't a
   saved list.
+- **That a list that was saved before there were reminders still loads.**
 - **That updating is no slower than writing** ([test/timing.sh](test/timing.sh)).
 - The lines that begin and end the calendar, which `Problem` a bad series gets, and that no call
   panics.

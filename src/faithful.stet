@@ -153,7 +153,7 @@ pub spec fn has_alarms(event: Component, reminders: [Duration], title: Str) -> B
     }
 }
 
-// It has these three lines and no other.
+// It has these three properties and no other.
 pub spec fn alarm(reminder: Duration, title: Str) -> Component {
   Component {
     action: [:text("DISPLAY")],

@@ -138,18 +138,18 @@ the description of RFC 5545 in [src/reader/](src/reader/), and
   with that rule's COUNT or UNTIL, its RDATEs and its EXDATEs.
 - **A time that the clocks skip never becomes a session.** No COUNT includes one, and one that a rule
   crosses has an EXDATE, since some apps would shift it.
-- **No other EXDATE, and no RDATE, is needless,** and none is repeated.
+- **Every added or excluded date is needed,** and is written once.
 - **A move has its series' identifier and revision,** refers to its original start, and has its new
   one. That original is a start that the series shows, and no start is moved twice.
-- **A cancelled session's event is the same, with STATUS:CANCELLED,** at its original start unless
-  it's moved. Every event of a cancelled series has that status, and no other event has one.
+- **A cancelled session's event is like a move's, with STATUS:CANCELLED.** It's at its original start
+  unless it's moved. Every event of a cancelled series has that status, and no other event has one.
 - **An event that isn't cancelled has one alarm for each of its series' reminders,** longest first,
   and no other. An alarm has just its ACTION, its TRIGGER, and the event's title or "Reminder".
 - **A cancelled event has no alarm.**
 - **An identifier reads back as the id, an @ and the domain,** and no two series in a file share one.
 - **Titles, locations, descriptions, names and addresses read back as they were supplied,** with each
-  line break as a line feed. So do lengths, revisions and, to the second, `updated`. An event has
-  no other lines, so a text can't add one for a reader that ends its lines at CR LF.
+  line break as a line feed. So do lengths, revisions and, to the second, `updated`.
+- **A text can't add a line to an event,** for a reader that ends its lines at CR LF.
 - **Every line goes out folded, and unfolds to what it was.** It ends with CR LF, and has at most 75
   bytes before that, which are whole characters and include no ASCII control character but the tab.
 
@@ -159,12 +159,18 @@ says what has to be in it. For every call that succeeds:
 - **Both lists were ones that `write` accepts.**
 - **Today's series come first, in order, and then the missing ones.** A new one is as supplied.
 - **A session that had an event of its own still has one,** in the same zone.
-- **An earlier series comes back unaltered if its events say the same.** Otherwise it has the earlier
-  revision plus one, and the time of the update.
-- **A series in today's list has exactly today's uncancelled sessions left uncancelled.** A missing
-  one keeps just those of its uncancelled sessions that began before the update, by their moved times.
+- **An earlier series that comes back with different events has its revision raised by one,** and the
+  time of the update. One that comes back with the same events is exactly as it was.
+- **A series in today's list has just today's uncancelled sessions left uncancelled,** going by their
+  original starts.
+- **A missing series keeps the sessions that began before the update, and no others take place.** A
+  moved session begins at its new time, and a cancelled one stays cancelled.
 - **A series in today's list has today's reminders, and a missing one keeps its own,** in some order,
   unless it comes back cancelled as a whole.
+
+It's only tested that a series gets today's time zone, moves, length, texts and people, that passing
+the same timetable again leaves its revision alone, and that a missing series keeps its title and
+moves. Nothing checks that one that's ended partway through keeps its location, description and people.
 
 **`load` returns exactly the list that `save` was given.**
 
@@ -174,16 +180,16 @@ says what has to be in it. For every call that succeeds:
   VTIMEZONE. Of that definition they only say that it's folded and adds no event.
 - They look a zone up with the code's own function, so it's only tested that every name in the
   database is accepted.
-- For a rule that ends with UNTIL, the three points on starts, skipped times and exceptions suppose
-  that in its zone a time of day always comes later on a later date. A test checks that for every
-  zone, up to 2100.
+- For a rule that ends with UNTIL, what's said of starts, skipped times and added or excluded dates
+  assumes that the zone keeps its days in order: 18:00 on one date comes before 18:00 on the next.
+  A test checks that for every zone, up to 2100.
 - They don't show that src/reader/ has understood the RFC, or that the text keeps to the RFC's
   grammar where that reader is lenient, as with a repeated part of a rule. The tests below check that.
-- The series' own event keeps its alarms when single sessions are cancelled. Such a session is silent
-  in an app that lets its own event replace the series', alarms included, as RFC 5545 has it.
 - That reader shows an added date that's earlier than DTSTART, which a strict app might drop.
-- "Say the same" is defined on two series' fields, as the events would give them. That it agrees with
-  the bytes of their files is only tested.
+- When a single session is cancelled, the series' event keeps its alarms. The session is silent only
+  if the app uses the session's own event instead, alarms included, as RFC 5545 says it should.
+- For `update`, "the same events" is judged from the two series' fields. That this agrees with the
+  bytes of their files is only tested.
 
 ## What's checked at run time
 
@@ -205,8 +211,8 @@ written as they are.
 - **That the latest file replaces whatever an app imported from earlier ones.** Drawn runs of updates
   compare each file with all those before it, and with a plain model
   ([src/history.tests](src/history.tests)).
-- **That an updated series has today's other details and moves,** that a kept event goes back to its
-  original start, and when a missing series is cancelled as a whole.
+- **That a session goes back to its original start when its move is undone,** and when a missing series
+  is cancelled as a whole.
 - **That `update` refuses nothing else,** and that `load` refuses text that's cut short or isn't a
   saved list.
 - **That a list that was saved before there were reminders still loads.**

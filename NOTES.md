@@ -18,6 +18,7 @@ None.
    uncancelled.
 10. Every session that takes place has exactly its series' reminders, once each.
 11. A cancelled session never reminds me.
+12. A program that imports the package can be released.
 
 ## Other rules
 - Starts may come in any order, and one that's listed twice is one session.

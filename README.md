@@ -217,6 +217,9 @@ written as they are.
   saved list.
 - **That a list that was saved before there were reminders still loads.**
 - **That updating is no slower than writing** ([test/timing.sh](test/timing.sh)).
+- **That a program that imports the package can be released.** Both examples above are released from
+  new projects and run. Such a release proves some of the package's claims again, so none of those
+  may need a long search ([test/caller.py](test/caller.py)).
 - The lines that begin and end the calendar, which `Problem` a bad series gets, and that no call
   panics.
 

@@ -2,7 +2,7 @@
 // Problem.
 import time
 import zone { LocalTime }
-import ../calendar_file { Person, Problem, Series }
+import ../calendar_file { Move, Person, Problem, Series }
 import ./time_zone { TimeZone }
 import ./valid
 import ./values
@@ -48,23 +48,37 @@ fn series_span(series: Series, clocks: TimeZone) -> Span {
   if series.organizer is some(organizer) { check_person(organizer) }
   for attendee in series.attendees { check_person(attendee) }
 
-  first = series.starts.first() else fail Problem.no_sessions
-  var span = session_span(first, series.length, clocks)
-  for at, start in series.starts[1..] {
-    invariant every earlier in 0..at + 1 {
-      valid.is_session(series.starts[earlier], series.length, clocks)
-        and span.covers(series.starts[earlier], series.length, clocks)
-    }
+  var span = starts_span(series.starts, series.length, clocks)
+  for move in series.moves { span = span.joined(move_span(move, series.length, clocks)) }
 
-    span = span.joined(session_span(start, series.length, clocks))
+  // Without this step, the first claim takes a long search.
+  prove valid.is_text(series.title.bytes)
+  span
+}
+
+fn starts_span(starts: [LocalTime], length: Duration, clocks: TimeZone) -> Span {
+  claim succeeds
+    == (starts.size > 0 and every start in starts { valid.is_session(start, length, clocks) })
+  claim if succeeds {
+    every start in starts { result.covers(start, length, clocks) }
   }
 
-  for move in series.moves {
-    span = span.joined(session_span(move.to, move.length else series.length, clocks))
-    if move.title is some(title) { check_text(title) }
-    if move.location is some(location) { check_text(location) }
+  first = starts.first() else fail Problem.no_sessions
+  var span = session_span(first, length, clocks)
+  for at in 1..starts.size { span = span.joined(session_span(starts[at], length, clocks)) }
+
+  span
+}
+
+fn move_span(move: Move, usual_length: Duration, clocks: TimeZone) -> Span {
+  claim succeeds == valid.is_move(move, usual_length, clocks)
+  claim if succeeds {
+    result.covers(move.to, move.length else usual_length, clocks)
   }
 
+  span = session_span(move.to, move.length else usual_length, clocks)
+  if move.title is some(title) { check_text(title) }
+  if move.location is some(location) { check_text(location) }
   span
 }
 

@@ -7,7 +7,7 @@ import ./faithful
 import ./lines { Lines }
 import ./overrides
 import ./property { person_value, time_value }
-import ./reader/events { Component, events_in }
+import ./reader/events { Component, Reading, events_in }
 import ./reader/field { Value }
 import ./reader/folding { is_folded }
 import ./reader/sessions
@@ -106,6 +106,46 @@ fn write_event(edit out: Lines, entry: Entry, event: Event) {
 
   out.add(property.marker("BEGIN", "VEVENT"))
   write_identity(edit out, event.uid, entry.series)
+  write_schedule(edit out, entry, event)
+  write_status(edit out, event.is_cancelled)
+  write_details(edit out, event, entry.series)
+  if not event.is_cancelled { write_alarms(edit out, entry.reminders, event.title) }
+  proof has_the_alarms(out.reading().current, entry, event)
+  proof if event.replaces is none { shows_the_starts(out.reading().current, entry) }
+  spec written = out.reading().current
+  prove faithful.belongs_to(written, event.uid.bytes, entry.series)
+  prove faithful.has_details(written, event.length, event.title, event.location)
+  prove says(written, entry, event)
+  out.add(property.marker("END", "VEVENT"))
+}
+
+fn write_schedule(edit out: Lines, entry: Entry, event: Event) {
+  spec before = (old out).reading()
+  spec begun = Component {
+    ..before.current,
+    dtstart: before.current.dtstart + [time_value(entry.clocks.name, event.start)],
+    duration: before.current.duration + [:seconds(event.length.seconds())],
+  }
+
+  proved require event.is_valid() and out.reading().current.rrule == []
+  claim out.reading() == Reading {
+    ..before,
+    current: match event.replaces {
+      some(original) => Component {
+        ..begun,
+        recurrence_id: begun.recurrence_id + [time_value(entry.clocks.name, original)],
+      }
+      none => Component {
+        ..begun,
+        rrule: out.reading().current.rrule,
+        rdate: begun.rdate + times(entry.clocks, entry.recurrence.added),
+        exdate: begun.exdate + times(entry.clocks, entry.recurrence.excluded),
+      }
+    },
+  }
+
+  claim event.replaces is not none or states_rule(out.reading().current.rrule, entry)
+
   write_times(edit out, "DTSTART", entry.clocks, [event.start])
   write_length(edit out, event.length)
 
@@ -118,17 +158,6 @@ fn write_event(edit out: Lines, entry: Entry, event: Event) {
       write_times(edit out, "EXDATE", entry.clocks, entry.recurrence.excluded)
     }
   }
-
-  write_status(edit out, event.is_cancelled)
-  write_text(edit out, "SUMMARY", event.title)
-  write_text(edit out, "LOCATION", event.location)
-  write_text(edit out, "DESCRIPTION", entry.series.description)
-  if entry.series.organizer is some(organizer) { write_people(edit out, "ORGANIZER", [organizer]) }
-  write_people(edit out, "ATTENDEE", entry.series.attendees)
-  if not event.is_cancelled { write_alarms(edit out, entry.reminders, event.title) }
-  proof has_the_alarms(out.reading().current, entry, event)
-  proof if event.replaces is none { shows_the_starts(out.reading().current, entry) }
-  out.add(property.marker("END", "VEVENT"))
 }
 
 fn write_identity(edit out: Lines, uid: Str, series: Series) {
@@ -145,6 +174,32 @@ fn write_identity(edit out: Lines, uid: Str, series: Series) {
   out.add(property.plain("DTSTAMP", values.utc_time(series.updated)))
   proof number_reads_back(series.revision, 0)
   out.add(property.plain("SEQUENCE", "{series.revision}"))
+}
+
+fn write_details(edit out: Lines, event: Event, series: Series) {
+  spec before = (old out).reading().current
+  spec organizers = if series.organizer is some(organizer) { [person_value(organizer)] } else { [] }
+
+  proved require event.is_valid() and valid.is_text(series.description.bytes)
+  proved require if series.organizer is some(organizer) { valid.is_person(organizer) }
+  proved require every attendee in series.attendees { valid.is_person(attendee) }
+  claim out.reading() == Reading {
+    ..(old out).reading(),
+    current: Component {
+      ..before,
+      summary: before.summary + faithful.unless_empty(event.title),
+      location: before.location + faithful.unless_empty(event.location),
+      description: before.description + faithful.unless_empty(series.description),
+      organizer: before.organizer + organizers,
+      attendee: before.attendee + series.attendees.map(person_value),
+    },
+  }
+
+  write_text(edit out, "SUMMARY", event.title)
+  write_text(edit out, "LOCATION", event.location)
+  write_text(edit out, "DESCRIPTION", series.description)
+  if series.organizer is some(organizer) { write_people(edit out, "ORGANIZER", [organizer]) }
+  write_people(edit out, "ATTENDEE", series.attendees)
 }
 
 fn write_length(edit out: Lines, length: Duration) {

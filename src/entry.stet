@@ -100,6 +100,16 @@ pub fn Entry.events(self) -> List<Event> {
     is_cancelled: whole.is_cancelled or cancelled.has(move.from),
   })
 
+  prove whole.is_valid()
+  prove every move in moves {
+    valid.is_text((move.title else "").bytes) and valid.is_text((move.location else "").bytes)
+  }
+
+  prove every move in moves {
+    move.from.time.ms == 0 and move.to.time.ms == 0 and (move.length else @series.length) >= 0s
+  }
+
+  prove every event in sessions { event.is_valid() }
   [whole] + sessions
 }
 
@@ -133,6 +143,19 @@ pub fn all(domain: Str, all_series: [Series]) -> List<Entry> {
   for at, series in all_series {
     invariant every taken in uids {
       any earlier in 0..at { taken == all_series[earlier].id + "@" + domain }
+    }
+
+    invariant entries.size == at and every done in 0..at {
+      valid.is_series(all_series[done])
+        and entries[done].series == all_series[done]
+        and entries[done].uid == all_series[done].id + "@" + domain
+        and uids.has(entries[done].uid)
+    }
+
+    invariant every i in 0..at {
+      every j in 0..i {
+        entries[i].uid != entries[j].uid and all_series[i].id != all_series[j].id
+      }
     }
 
     uid = series.id + "@" + domain

@@ -179,11 +179,19 @@ fn discontinued(series: Series, now: Moment, clocks: TimeZone) -> Series {
   if series.is_cancelled { return series }
 
   moved_to = Map.of(series.moves, move => (move.from, move.to))
+  prove every start: LocalTime {
+    (moved_to.get(start) else start) == history.move_of(series, start).to
+  }
+
   upcoming = series.starts.filter(start => {
     begins =
       clocks.instant(moved_to.get(start) else start) else panic("the series has been checked")
     begins >= now
   })
+
+  prove every start: LocalTime {
+    upcoming.has(start) == (series.starts.has(start) and not history.has_begun(series, start, now))
+  }
 
   if upcoming.size == series.starts.size { return Series { ..series, is_cancelled: true } }
   cancelled = Set.of(series.cancelled)

@@ -67,6 +67,7 @@ pub spec fn are_reminders(reminders: [Duration]) -> Bool {
 }
 
 pub spec fn is_move(move: Move, usual_length: Duration, clocks: TimeZone) -> Bool {
+  opaque
   is_session(move.to, move.length else usual_length, clocks)
     and is_text((move.title else "").bytes)
     and is_text((move.location else "").bytes)
@@ -89,6 +90,7 @@ pub spec fn is_in_range(moment: Moment) -> Bool {
 }
 
 pub spec fn is_person(person: Person) -> Bool {
+  opaque
   is_text(person.name.bytes)
     and is_word(person.email)
     and person.email.bytes.find_last('@') is some(at)

@@ -133,7 +133,38 @@ pub fn duration(length: Duration) -> Text {
   if hours > 0 { out.add("{hours}H") }
   if hours == 0 or minutes > 0 or seconds > 0 { out.add("{minutes}M") }
   if seconds > 0 { out.add("{seconds}S") }
+  proof if length >= 0s { duration_reads_back(out.bytes, hours, minutes, seconds) }
   out
+}
+
+// A number and its unit, or nothing if it's left out.
+spec fn counted(count: Int?, unit: u8) -> [u8] {
+  if count is some(number) { decimal(number) + [unit] } else { [] }
+}
+
+spec fn unless_zero(count: Int) -> Int? {
+  if count > 0 { count } else { none }
+}
+
+proof fn duration_reads_back(wire: [u8], hours: Size, minutes: Size, seconds: Size) {
+  spec shown_minutes = if hours == 0 or minutes > 0 or seconds > 0 { some(minutes) } else { none }
+  spec after_minutes = counted(unless_zero(seconds), 'S')
+  spec after_hours = counted(shown_minutes, 'M') + after_minutes
+
+  require wire == "PT" + counted(unless_zero(hours), 'H') + after_hours
+
+  claim reader.read_duration(wire) == some(hours * 3600 + minutes * 60 + seconds)
+
+  // The reader takes the three counts off the front, one at a time.
+  count_reads_back(unless_zero(hours), 'H', after_hours)
+  count_reads_back(shown_minutes, 'M', after_minutes)
+  count_reads_back(unless_zero(seconds), 'S', [])
+}
+
+proof fn count_reads_back(count: Int?, unit: u8, rest: [u8]) {
+  require 0 <= (count else 0) <= 1 << 56, unit is 'A'..='Z', not rest.has(unit)
+  claim reader.leading(counted(count, unit) + rest, unit) == (count, rest)
+  claim every byte in counted(count, unit) { byte == unit or byte is '0'..='9' }
 }
 
 // Returns a UTC-OFFSET value.

@@ -444,6 +444,36 @@ test "a person needs an address, and a name that can be written" {
     == :control_character
 }
 
+test "a pasted address is refused" {
+  email: Text = each(
+    "mailto:ann@example.org",
+    "<ann@example.org>",
+    "ann@example.org,bob@example.org",
+    "ann@example.org;",
+    "ann@@example.org",
+    "ann@example.org\u{a0}",
+  )
+
+  series = each(
+    Series { ..pottery(january), attendees: [Person { email }] },
+    Series { ..pottery(january), organizer: Person { email } },
+  )
+
+  expect file(series) fails BadSeries { id: "pottery", .. }
+  expect problem_with(series) == :bad_email(email)
+}
+
+test "an unusual address is written" {
+  attendees = "o'neil+x@example.org jürgen@müller.example a/b=c?d%e@example.org".words()
+    .map(email => Person { email })
+
+  expect lines_of(file(Series { ..pottery(january), attendees }), "ATTENDEE") == [
+    "ATTENDEE:mailto:o'neil+x@example.org",
+    "ATTENDEE:mailto:j%C3%BCrgen@m%C3%BCller.example",
+    "ATTENDEE:mailto:a%2Fb%3Dc%3Fd%25e@example.org",
+  ]
+}
+
 test "no text can add a line to the file, or make one too long" (text: Text) {
   hostile = "{text}\r\nEND:VEVENT\n{text}\r€".repeat(4)
   with_text = Series {

@@ -91,19 +91,29 @@ pub spec fn is_in_range(moment: Moment) -> Bool {
 
 pub spec fn is_person(person: Person) -> Bool {
   opaque
-  is_text(person.name.bytes)
-    and is_word(person.email)
-    and person.email.bytes.find_last('@') is some(at)
-    and 0 < at < person.email.size - 1
+  is_text(person.name.bytes) and is_address(person.email)
+}
+
+// It has one @ with something on each side, and none of what surrounds or separates addresses.
+pub spec fn is_address(email: Str) -> Bool {
+  opaque
+  email.bytes.find_last('@') is some(at)
+    and 0 < at < email.size - 1
+    and not email.bytes[..at].has('@')
+    and lacks_controls(email)
+    and (every byte in email.bytes { byte is not ':' | ';' | ',' | '<' | '>' })
+    and every code in utf8_chars(email) { not is_white_space(code) }
+}
+
+// Unicode's White_Space property, from PropList.txt.
+spec fn is_white_space(code: Int) -> Bool {
+  code is 0x09..=0x0d | 0x20 | 0x85 | 0xa0 | 0x1680 | 0x2000..=0x200a
+    or code is 0x2028 | 0x2029 | 0x202f | 0x205f | 0x3000
 }
 
 // Its only ASCII control characters are tabs and line breaks.
 pub spec fn is_text(text: [u8]) -> Bool {
   every byte in text { byte is '\t' | '\n' | '\r' or (byte >= ' ' and byte != 0x7f) }
-}
-
-spec fn is_word(text: Str) -> Bool {
-  text.size > 0 and not text.bytes.has(' ') and lacks_controls(text)
 }
 
 pub spec fn lacks_controls(text: Str) -> Bool {

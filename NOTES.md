@@ -38,8 +38,7 @@ None.
 - A CR, CR LF, U+0085, U+2028 or U+2029 in a text or a name becomes a line feed. ASCII control
   characters other than line breaks and the tab are refused, and those outside ASCII arrive unchanged.
 - An empty title, location or description is left out.
-- An id, a domain or an e-mail address may have no control character of any kind. An id or a domain
-  may have no U+2028 or U+2029 either.
+- An id or a domain may have no control character of any kind, and no U+2028 or U+2029.
 - A series with no sessions is refused, and one bad series fails the whole file. A calendar with no
   series is allowed.
 - The file has no METHOD, so it's for importing or subscribing to, and isn't an invitation.

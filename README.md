@@ -65,6 +65,10 @@ Both events end with the reminder:
 - **A reminder** is how long before each session an app should alert the customer, in whole seconds
   from zero to 28 days (`672h`). A moved session reminds at its new time, and a cancelled one doesn't.
 - **Some apps ignore the alarms in a file,** so don't rely on a reminder reaching every customer.
+- **An address** needs exactly one @, with something on each side. It may have no colon, semicolon,
+  comma, angle bracket or control character, and nothing that Unicode counts as white space. So
+  `mailto:ann@example.org` and `<ann@example.org>` are refused, and nothing is repaired. Passing this
+  rule doesn't make an address real.
 - **Everyone who gets a file can read its attendees,** so give each customer their own.
 - **`write` fails** with `BadDomain`, or with `BadSeries`, which has the series' id and a `Problem`.
   Both print as a sentence.

@@ -55,6 +55,8 @@ pub data Series {
   reminders: List<Duration> = [],
 }
 
+// An address has one @ with something on each side, and no white space, control character, colon,
+// semicolon, comma or angle bracket.
 pub data Person { email: Text, name: Text = "" }
 
 // A session that doesn't take place as its series says. `from` is its original start, which stays

@@ -148,16 +148,33 @@ fn is_in_range(moment: Moment) -> Bool {
   time.date(moment).year > 0 and moment.ms() <= time.max_millis
 }
 
-// This catches a name or an empty field in an address's place, and leaves the rest to mail servers.
 fn check_person(person: Person) {
   claim succeeds == valid.is_person(person)
 
   check_text(person.name)
-  email = person.email
+  if not is_address(person.email) { fail Problem.bad_email(person.email) }
+}
+
+// This catches a name, an empty field, a link or a list in an address's place, and leaves the rest
+// to mail servers.
+fn is_address(email: Str) -> Bool {
+  claim result == valid.is_address(email)
+
   (mailbox, host) = email.cut_last('@')
-  if mailbox.is_empty() or (host else "").is_empty() or email.has(' ') or email.has_controls() {
-    fail Problem.bad_email(email)
-  }
+  not (mailbox.is_empty()
+    or (host else "").is_empty()
+    or mailbox.has('@')
+    or email.has_controls()
+    or email.bytes.any(byte => byte is ':' | ';' | ',' | '<' | '>')
+    or has_white_space(email))
+}
+
+fn has_white_space(text: Str) -> Bool {
+  claim result == any code in utf8_chars(text) { valid.is_white_space(code) }
+
+  prove text.char_list().map(c => Int(u32(c))) == utf8_chars(text)
+  prove every c: Char { c.is_space() == valid.is_white_space(Int(c)) }
+  text.chars.any(c => c.is_space())
 }
 
 fn check_text(text: Str) {

@@ -106,7 +106,7 @@ pub spec fn is_address(email: Str) -> Bool {
 }
 
 // Unicode's White_Space property, from PropList.txt.
-spec fn is_white_space(code: Int) -> Bool {
+pub spec fn is_white_space(code: Int) -> Bool {
   code is 0x09..=0x0d | 0x20 | 0x85 | 0xa0 | 0x1680 | 0x2000..=0x200a
     or code is 0x2028 | 0x2029 | 0x202f | 0x205f | 0x3000
 }

@@ -31,6 +31,7 @@ DOMAINS = ["example.com", "bücher.example", "a,b;c\\n.example"]
 
 # These have a meaning in a text, a parameter or an address, or take more than one byte.
 AWKWARD = "ab,;:\\nN\"^'%=?é€🧘"
+IN_ADDRESSES = [char for char in AWKWARD if char not in ",;:"]
 
 # What Python takes for the end of a line, less the ASCII control characters that a text can't have.
 LINE_BREAKS = "".join(char for char in map(chr, range(sys.maxunicode + 1))
@@ -71,12 +72,12 @@ def make_text(rng):
     return "".join(rng.choices(AWKWARD + " \t" + LINE_BREAKS, k=size))
 
 
-def make_word(rng):
-    return "".join(rng.choices(AWKWARD, k=rng.randint(1, 30)))
+def make_word(rng, chars=AWKWARD):
+    return "".join(rng.choices(chars, k=rng.randint(1, 30)))
 
 
 def make_person(rng):
-    return f"{make_word(rng)}@{make_word(rng)}", make_text(rng)
+    return f"{make_word(rng, IN_ADDRESSES)}@{make_word(rng, IN_ADDRESSES)}", make_text(rng)
 
 
 def make_length(rng):

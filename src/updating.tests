@@ -1,4 +1,4 @@
-import ../calendar_file { Move, Person, update, write }
+import ../calendar_file { Move, Person, load, save, update, write }
 import ./helpers { at, file, january, lines_of, move, pottery }
 
 fn utc(text: Str) -> Moment {
@@ -297,4 +297,98 @@ test "a missing series at the last revision is refused only if it would change" 
   last = Series { ..pottery(), revision: 2_147_483_647 }
   expect missing(last, "2027-02-01T00:00") == last
   expect refusal([last], [], new_year()) == of_pottery(:revision_at_limit)
+}
+
+fn noon() -> Moment { utc("2027-01-20T11:00") }
+
+// Berlin's clocks skip this time.
+fn skipped() -> LocalTime { at("2027-03-28T02:30") }
+
+fn night(last: Str = "02:30") -> Series {
+  starts = "2027-03-14T02:30 2027-03-21T02:30 2027-03-28T{last}"
+  Series { ..pottery(starts), id: "night", title: "Night" }
+}
+
+fn of_night(problem: Problem) -> BadSeries { BadSeries { id: "night", problem } }
+
+fn attended_by(email: Str) -> Series {
+  Series { ..pottery(january), attendees: [Person { email }] }
+}
+
+test "a saved address that's refused stops an update only if today's list doesn't correct it" {
+  email: Text = each("mailto:ann@example.org", "Ann <ann@example.org>", "")
+  earlier = load(save([Series { ..attended_by(email), revision: 3 }]))
+  [latest] = update(earlier, [attended_by("ann@example.org")], noon()) else panic("one series")
+  expect latest == Series { ..attended_by("ann@example.org"), revision: 4, updated: noon() }
+  expect lines_of(file(latest), "ATTENDEE") == ["ATTENDEE:mailto:ann@example.org"]
+
+  expect refusal(earlier, [], noon()) == of_pottery(:bad_email(email))
+  expect refusal(earlier, earlier, noon()) == of_pottery(:bad_email(email))
+}
+
+test "today's list can correct a start that the clocks skip" {
+  latest = update([Series { ..night(), revision: 3 }], [night("03:30")], noon())
+  expect latest == [Series { ..night("03:30"), revision: 4, updated: noon() }]
+  expect file(latest[0]).count("BEGIN:VEVENT") == 1
+}
+
+test "today's list can undo a move to a time that the clocks skip" {
+  earlier = Series { ..pottery(january), moves: [move("2027-01-26T18:00", "{skipped()}")] }
+  expect update([earlier], [pottery(january)], noon()).map(outline)
+    == ["SEQUENCE:1 {weekly} SEQUENCE:1 DTSTART:26T18 RECURRENCE-ID:26T18"]
+}
+
+test "a missing series with a skipped time is refused until one update corrects it" {
+  earlier = [Series { ..night(), revision: 3, is_cancelled: each(false, true) }]
+  expect refusal(earlier, [pottery(january)], noon()) == of_night(:skipped_time(skipped()))
+
+  // This is the README's way out.
+  corrected = update(earlier, [pottery(january), night("03:30")], noon())
+  expect update(corrected, [pottery(january)], noon()) == [
+    pottery(january),
+    Series { ..night("03:30"), is_cancelled: true, revision: 5, updated: noon() },
+  ]
+}
+
+test "a skipped start is refused until its own event is taken out of the earlier list" {
+  var earlier = each(
+    Series { ..night(), revision: 3, cancelled: [skipped()] },
+    Series { ..night(), revision: 3, moves: [move("{skipped()}", "2027-03-29T02:30")] },
+  )
+
+  // With the second of these, the cancelled session would have come back unchanged.
+  today = each(night("03:30"), Series { ..night(), starts: night().starts[..2] })
+  expect refusal([earlier], [today], noon()) == of_night(:skipped_time(skipped()))
+
+  // This is the README's way out.
+  earlier.cancelled.retain(start => start != skipped())
+  earlier.moves.retain(moved => moved.from != skipped())
+  expect update([earlier], [today], noon()) == [Series { ..today, revision: 4, updated: noon() }]
+}
+
+test "whatever else is wrong with an earlier series is refused, though today's corrects it" {
+  sixth = at("2027-01-06T18:00")
+  expect refusal([Series { ..pottery(january), cancelled: [sixth] }], [pottery(january)], noon())
+    == of_pottery(:no_session_to_cancel(sixth))
+
+  // Neither a skipped time nor a refused address hides another fault.
+  stale = Series {
+    ..night(),
+    starts: [skipped()],
+    organizer: Person { email: "<eva@example.org>" },
+  }
+
+  (earlier, problem): (Series, Problem) = each(
+    (Series { ..stale, cancelled: [sixth] }, :no_session_to_cancel(sixth)),
+    (Series { ..stale, starts: [at("2027-03-28T02:30:00.500")] }, :fraction_of_second),
+    (Series { ..stale, length: 1.5s }, :fraction_of_second),
+    (Series { ..stale, length: -1s }, :negative_length),
+    (Series { ..stale, length: 100_000_000h }, :out_of_range),
+    (Series { ..stale, attendees: [Person { email: "", name: "\0" }] }, :control_character),
+    (Series { ..stale, reminders: [-1s] }, :bad_reminder(-1s)),
+    (Series { ..stale, revision: 2_147_483_647 }, :revision_at_limit),
+  )
+
+  expect refusal([earlier], [night("03:30")], noon()) == of_night(problem)
+  expect refusal([stale, stale], [night("03:30")], noon()) == of_night(:duplicate_id)
 }

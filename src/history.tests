@@ -1,7 +1,7 @@
 // Runs drawn timetables through update after update. Each file is compared with a plain model of
 // the rules, and with every earlier file as an app would have imported it.
 import zone { LocalTime }
-import ../calendar_file { Move, Series, update }
+import ../calendar_file { BadSeries, Move, Person, Series, update }
 import ./helpers { at, file, lines_of, pottery }
 
 // There are few days, so that one update often meets what another did. Sessions are at 18:00 UTC.
@@ -181,4 +181,59 @@ test "other reminders raise the revision exactly when they change the events" (
   [latest] = update([earlier], [today], earlier.updated) else panic("a series stays")
   expect content_of(latest) == content_of(today)
   expect latest.revision == if content_of(today) == content_of(earlier) { 0 } else { 1 }
+}
+
+// Puts a plan's sessions at 02:30 from 26 March, in a zone whose clocks never change.
+fn at_night(plan: Plan) -> Series {
+  series = series_of(with_a_session(plan))
+  Series {
+    ..series,
+    time_zone: "Africa/Lagos",
+    starts: series.starts.map(night_of),
+    moves: series.moves.map(move => Move { from: night_of(move.from), to: night_of(move.to) }),
+    cancelled: series.cancelled.map(night_of),
+  }
+}
+
+fn night_of(start: LocalTime) -> LocalTime { at("2027-03-{25 + start.date.day}T02:30") }
+
+// The same series once the rules have changed: day 3 is skipped, and Ann's address is refused.
+fn outdated(series: Series) -> Series {
+  Series {
+    ..series,
+    time_zone: "Europe/Berlin",
+    organizer: series.organizer.map(pasted),
+    attendees: series.attendees.map(pasted),
+  }
+}
+
+fn pasted(person: Person) -> Person { Person { ..person, email: "<{person.email}>" } }
+
+fn fault_in(series: Series) -> BadSeries? {
+  _ = file(series) catch BadSeries(bad) { return bad }
+  none
+}
+
+test "a change of the rules stops an update only if its result couldn't be written" (
+  first: Plan,
+  step: Step,
+  is_ann_organizer: Bool,
+  is_ann_attendee: Bool,
+) {
+  ann = Person { email: "ann@example.org" }
+  var earlier = at_night(first)
+  if is_ann_organizer { earlier.organizer = ann }
+  if is_ann_attendee { earlier.attendees.push(ann) }
+
+  today = if step.plan is some(plan) { [at_night(plan)] } else { List<Series>() }
+  now = night_of(start_on(step.day)).date.start_of_day() + 12h
+  expected = outdated(update([earlier], today, now)[0])
+
+  latest = update([outdated(earlier)], today.map(outdated), now) catch bad {
+    expect fault_in(expected) == bad
+    return
+  }
+
+  expect latest == [expected] and fault_in(expected) is none
+  if fault_in(outdated(earlier)) is not none { expect expected.revision == earlier.revision + 1 }
 }

@@ -19,6 +19,7 @@ None.
 10. Every session that takes place has exactly its series' reminders, once each.
 11. A cancelled session never reminds me.
 12. A program that imports the package can be released.
+13. Writing accepts every list that an update returns.
 
 ## Other rules
 - Starts may come in any order, and one that's listed twice is one session.
@@ -68,6 +69,10 @@ None.
   update.
 - An update is refused for a series that writing would refuse, in either list, for a revision that
   would pass its limit, and for a new time zone where a session had an event of its own.
+- But an earlier series that today's list names may have any address, and a skipped time anywhere but
+  at the original start of a session with an event of its own. Anything else that's wrong with it is
+  still refused, and is what the refusal names. For the limit of the year 9999, a skipped time is read
+  as if the clocks hadn't changed.
 - It's also refused, as `out_of_range`, if writing would refuse its result. That takes a time of update
   outside the years 1 to 9999, or a dropped session that today's length would carry past 9999.
 - Any list can be saved and loaded, even one that writing would refuse. Loading refuses text that's cut

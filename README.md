@@ -110,9 +110,27 @@ fn publish(today: [Series]) {
   cancellations that today's list doesn't. That series' time zone can no longer change.
 - **Keep one list for each calendar,** run one round on it at a time, and always use the same domain.
   If you've already sent out a file, begin with the list that it was written from.
-- **`update` fails** with `BadSeries`: for a series in either list that `write` would refuse, for such
-  a change of zone, or for a revision at its limit. **`load` fails** with `BadSavedList`. Don't carry
-  on with an empty list then, since revisions would start again.
+- **`update` fails** with `BadSeries`: for a series in either list that `write` would refuse, except as
+  below, for such a change of zone, or for a revision at its limit. **`load` fails** with
+  `BadSavedList`. Don't carry on with an empty list then, since revisions would start again.
+
+### If a kept list can no longer be written
+
+A kept series may have an address that's now refused, or a time that the clocks skip since a country
+changed them. Correct it in today's list, and the revision rises as for any change. But if the result
+would keep that address or time, `update` fails with `bad_email` or `skipped_time`, and names the
+series. There are two such cases. Each has a way out that raises the revision, and a series may need
+both.
+
+- **The series is missing from today's list.** Copy it from the kept list, correct the address or the
+  time, and add it to today's list for one update. Then update that result with the real list, which
+  cancels the sessions that haven't begun, and write only this second result. A customer's app is left
+  with the series as you corrected it, so a past session shows at the time that you chose.
+- **The skipped start had an event of its own,** since it was once moved or cancelled. After you load
+  the kept list, take that start out of the series' `cancelled`, and drop any move from it. Leave its
+  `starts` and `revision` alone, and update with the corrected series in today's list. No later file
+  replaces that one event, so an app that has imported it may show it for good, beside the corrected
+  session. If it was a move, it may still remind the customer, so tell them to delete it.
 
 ## The patterns that it tries
 
@@ -160,7 +178,9 @@ the description of RFC 5545 in [src/reader/](src/reader/), and
 The claims on `update` are about the list that it returns, and [src/history.stet](src/history.stet)
 says what has to be in it. For every call that succeeds:
 
-- **Both lists were ones that `write` accepts.**
+- **`write` accepts the list that it returns, and today's.**
+- **`write` accepts the earlier list too, but for addresses and skipped times in series that today's
+  names.** No such time was the start of a session with an event of its own.
 - **Today's series come first, in order, and then the missing ones.** A new one is as supplied.
 - **A session that had an event of its own still has one,** in the same zone.
 - **An earlier series that comes back with different events has its revision raised by one,** and the
@@ -217,6 +237,8 @@ written as they are.
   ([src/history.tests](src/history.tests)).
 - **That a session goes back to its original start when its move is undone,** and when a missing series
   is cancelled as a whole.
+- **That a skipped time or a refused address stops an update only if the result would keep it,** by
+  drawn updates, and that both ways out work.
 - **That `update` refuses nothing else,** and that `load` refuses text that's cut short or isn't a
   saved list.
 - **That a list that was saved before there were reminders still loads.**

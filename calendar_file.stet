@@ -132,9 +132,13 @@ pub fn write(domain: Str, all_series: [Series]) -> Text fails BadDomain | BadSer
 //
 // A series whose events change gets the earlier revision plus one, and `now` as its `updated`. Any
 // other is returned as `earlier` has it.
+//
+// Both lists have to be ones that `write` accepts, except that `today` can correct an earlier
+// series' refused address or skipped time. It can't correct the start of a session that had an
+// event of its own.
 pub fn update(earlier: [Series], today: [Series], now: Moment) -> List<Series> fails BadSeries {
   claim if succeeds {
-    valid.is_list(earlier) and valid.is_list(today) and valid.is_list(result)
+    valid.is_earlier_list(earlier, today) and valid.is_list(today) and valid.is_list(result)
   }
 
   claim if succeeds { history.is_update(result, earlier, today, now) }

@@ -3,6 +3,7 @@
 import time
 import zone { LocalTime }
 import ../calendar_file { Move, Person, Problem, Series }
+import ./overrides
 import ./time_zone { TimeZone }
 import ./valid
 import ./values
@@ -32,51 +33,72 @@ pub fn check_series(series: Series, clocks: TimeZone) -> Span {
   claim succeeds == valid.is_series(series)
   claim if succeeds { result.covers_series(series, clocks) }
 
-  span = series_span(series, clocks)
+  span = series_span(series, clocks, is_replaced: false)
   check_overrides(series)
   check_reminders(series.reminders)
   span
 }
 
-fn series_span(series: Series, clocks: TimeZone) -> Span {
-  claim succeeds == valid.has_valid_fields(series, clocks)
-  claim if succeeds { result.covers_series(series, clocks) }
+// Checks an earlier series that today's list names. What today's replaces may be out of date, so
+// this accepts any address, and most times that the clocks skip.
+pub fn check_replaced(series: Series, clocks: TimeZone) {
+  proved require identical(TimeZone.named(series.time_zone), some(clocks))
+  claim succeeds == valid.is_replaceable(series)
+
+  _ = series_span(series, clocks, is_replaced: true)
+  check_overrides(series)
+  check_reminders(series.reminders)
+
+  // A session that has an event of its own keeps it for good, and that refers to its start.
+  for start in overrides.starts(series) {
+    if clocks.instant(start) is none { fail Problem.skipped_time(start) }
+  }
+}
+
+fn series_span(series: Series, clocks: TimeZone, is_replaced: Bool) -> Span {
+  claim succeeds == valid.has_valid_fields(series, clocks, is_replaced)
+  claim if succeeds and not is_replaced { result.covers_series(series, clocks) }
 
   if not is_key(series.id) { fail Problem.bad_id }
   if not is_in_range(series.updated) { fail Problem.out_of_range }
   for text in [series.title, series.location, series.description] { check_text(text) }
-  if series.organizer is some(organizer) { check_person(organizer) }
-  for attendee in series.attendees { check_person(attendee) }
+  if series.organizer is some(organizer) { check_person(organizer, is_replaced) }
+  for attendee in series.attendees { check_person(attendee, is_replaced) }
 
-  var span = starts_span(series.starts, series.length, clocks)
-  for move in series.moves { span = span.joined(move_span(move, series.length, clocks)) }
+  var span = starts_span(series.starts, series.length, clocks, is_replaced)
+  for move in series.moves {
+    span = span.joined(move_span(move, series.length, clocks, is_replaced))
+  }
 
   // Without this step, the first claim takes a long search.
   prove valid.is_text(series.title.bytes)
   span
 }
 
-fn starts_span(starts: [LocalTime], length: Duration, clocks: TimeZone) -> Span {
+fn starts_span(starts: [LocalTime], length: Duration, clocks: TimeZone, is_replaced: Bool) -> Span {
   claim succeeds
-    == (starts.size > 0 and every start in starts { valid.is_session(start, length, clocks) })
-  claim if succeeds {
+    == (starts.size > 0
+      and every start in starts { valid.is_session(start, length, clocks, is_replaced) })
+  claim if succeeds and not is_replaced {
     every start in starts { result.covers(start, length, clocks) }
   }
 
   first = starts.first() else fail Problem.no_sessions
-  var span = session_span(first, length, clocks)
-  for at in 1..starts.size { span = span.joined(session_span(starts[at], length, clocks)) }
+  var span = session_span(first, length, clocks, is_replaced)
+  for at in 1..starts.size {
+    span = span.joined(session_span(starts[at], length, clocks, is_replaced))
+  }
 
   span
 }
 
-fn move_span(move: Move, usual_length: Duration, clocks: TimeZone) -> Span {
-  claim succeeds == valid.is_move(move, usual_length, clocks)
-  claim if succeeds {
+fn move_span(move: Move, usual_length: Duration, clocks: TimeZone, is_replaced: Bool) -> Span {
+  claim succeeds == valid.is_move(move, usual_length, clocks, is_replaced)
+  claim if succeeds and not is_replaced {
     result.covers(move.to, move.length else usual_length, clocks)
   }
 
-  span = session_span(move.to, move.length else usual_length, clocks)
+  span = session_span(move.to, move.length else usual_length, clocks, is_replaced)
   if move.title is some(title) { check_text(title) }
   if move.location is some(location) { check_text(location) }
   span
@@ -124,14 +146,19 @@ fn check_reminders(reminders: [Duration]) {
   }
 }
 
-fn session_span(start: LocalTime, length: Duration, clocks: TimeZone) -> Span {
-  claim succeeds == valid.is_session(start, length, clocks)
-  claim if succeeds { result.covers(start, length, clocks) }
+fn session_span(start: LocalTime, length: Duration, clocks: TimeZone, is_replaced: Bool) -> Span {
+  claim succeeds == valid.is_session(start, length, clocks, is_replaced)
+  claim if succeeds and not is_replaced { result.covers(start, length, clocks) }
 
   if length < 0s { fail Problem.negative_length }
 
   // Apps disagree on whether such a session is earlier, later or not there at all.
-  from = clocks.instant(start) else fail Problem.skipped_time(start)
+  from = if is_replaced {
+    clocks.instant_even_if_skipped(start)
+  } else {
+    clocks.instant(start) else fail Problem.skipped_time(start)
+  }
+
   to = from + length
   if start.date.year == 0 or not is_in_range(from) or not is_in_range(to) {
     fail Problem.out_of_range
@@ -148,11 +175,11 @@ fn is_in_range(moment: Moment) -> Bool {
   time.date(moment).year > 0 and moment.ms() <= time.max_millis
 }
 
-fn check_person(person: Person) {
-  claim succeeds == valid.is_person(person)
+fn check_person(person: Person, is_replaced: Bool) {
+  claim succeeds == valid.is_person(person, is_replaced)
 
   check_text(person.name)
-  if not is_address(person.email) { fail Problem.bad_email(person.email) }
+  if not is_replaced and not is_address(person.email) { fail Problem.bad_email(person.email) }
 }
 
 // This catches a name, an empty field, a link or a list in an address's place, and leaves the rest

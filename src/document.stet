@@ -181,8 +181,8 @@ fn write_details(edit out: Lines, event: Event, series: Series) {
   spec organizers = if series.organizer is some(organizer) { [person_value(organizer)] } else { [] }
 
   proved require event.is_valid() and valid.is_text(series.description.bytes)
-  proved require if series.organizer is some(organizer) { valid.is_person(organizer) }
-  proved require every attendee in series.attendees { valid.is_person(attendee) }
+  proved require if series.organizer is some(organizer) { valid.is_text(organizer.name.bytes) }
+  proved require every attendee in series.attendees { valid.is_text(attendee.name.bytes) }
   claim out.reading() == Reading {
     ..(old out).reading(),
     current: Component {

@@ -25,7 +25,8 @@ pub type Entry {
   claim valid.is_text(@uid.bytes) and not @uid.bytes.has('\r')
   claim identical(TimeZone.named(@series.time_zone), some(@clocks))
     and @clocks.name == @series.time_zone
-  claim valid.has_valid_fields(@series, @clocks) and valid.moves_are_sound(@series)
+  claim valid.has_valid_fields(@series, @clocks, is_replaced: false)
+    and valid.moves_are_sound(@series)
   claim valid.cancels_only_starts(@series)
   claim valid.are_reminders(@series.reminders) and is_longest_first(@reminders, @series.reminders)
   claim @span.covers_series(@series, @clocks)

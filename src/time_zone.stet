@@ -55,6 +55,15 @@ pub fn TimeZone.instant(self, at: LocalTime) -> Moment? {
   }
 }
 
+// Like `instant`, but a time that the clocks skip is read as if they hadn't changed.
+pub fn TimeZone.instant_even_if_skipped(self, at: LocalTime) -> Moment {
+  claim if @instant(at) is some(moment) { result == moment }
+
+  match @clocks.to_moment(at) {
+    :unique(moment) | :ambiguous(moment, _) | :skipped(_, moment) => moment
+  }
+}
+
 // Whether a time of day always comes later on a later date. An UNTIL relies on this. It's only
 // tested that every zone of the tz database does so.
 pub spec fn TimeZone.keeps_days_in_order(self) -> Bool {

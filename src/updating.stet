@@ -8,16 +8,18 @@ import ./overrides
 import ./time_zone { TimeZone, Zones }
 import ./valid
 
+part proofs/updating
+
 pub fn all(earlier: [Series], today: [Series], now: Moment) -> List<Series> {
   claim if succeeds {
-    valid.is_list(earlier) and valid.is_list(today) and valid.is_list(result)
+    valid.is_earlier_list(earlier, today) and valid.is_list(today) and valid.is_list(result)
   }
 
   claim if succeeds { history.is_update(result, earlier, today, now) }
 
   var zones = Zones()
-  earlier_places = checked_places(earlier, edit zones)
-  todays_places = checked_places(today, edit zones)
+  earlier_places = checked_places(earlier, today, edit zones)
+  todays_places = checked_places(today, [], edit zones)
 
   var updated = List<Series>()
   for done, series in today {
@@ -34,8 +36,13 @@ pub fn all(earlier: [Series], today: [Series], now: Moment) -> List<Series> {
   }
 
   missing = earlier.filter(series => not todays_places.has(series.id))
+  prove every series in earlier {
+    todays_places.has(series.id) == today.any(other => other.id == series.id)
+  }
+
   prove missing == history.missing_from(today, earlier)
   prove missing.all_distinct(series => series.id)
+  prove every series in missing { valid.is_series(series) }
   var kept = List<Series>()
   for done, series in missing {
     invariant kept.size == done and every at in 0..done {
@@ -50,9 +57,14 @@ pub fn all(earlier: [Series], today: [Series], now: Moment) -> List<Series> {
   updated + kept
 }
 
-// Refuses a list that writing would refuse, and returns where each id is in it.
-fn checked_places(all_series: [Series], edit zones: Zones) -> Map<Text, Int> {
-  claim succeeds == valid.is_list(all_series)
+// Refuses a list that writing would refuse, except for what `replacements` will correct. Returns
+// where each id is in it.
+fn checked_places(
+  all_series: [Series],
+  replacements: [Series],
+  edit zones: Zones,
+) -> Map<Text, Int> {
+  claim succeeds == valid.is_earlier_list(all_series, replacements)
   claim if succeeds {
     every at, series in all_series { result.get(series.id) == at }
   }
@@ -61,33 +73,46 @@ fn checked_places(all_series: [Series], edit zones: Zones) -> Map<Text, Int> {
     every id, at in result { 0 <= at < all_series.size and all_series[at].id == id }
   }
 
+  replaced = Set.of(replacements.map(series => series.id))
   var places = Map<Text, Int>()
   for at, series in all_series {
     invariant every done in 0..at {
-      places.get(all_series[done].id) == done and valid.is_series(all_series[done])
+      places.get(all_series[done].id) == done
+        and valid.is_earlier_series(all_series[done], replacements)
     }
 
     invariant every id, done in places { 0 <= done < at and all_series[done].id == id }
 
     if places.has(series.id) { fail BadSeries { id: series.id, problem: :duplicate_id } }
-    check(series, edit zones) catch problem { fail BadSeries { id: series.id, problem } }
+    check(series, replaced.has(series.id), edit zones) catch problem {
+      fail BadSeries { id: series.id, problem }
+    }
+
     places[series.id] = at
   }
 
   places
 }
 
-fn check(series: Series, edit zones: Zones) {
-  claim succeeds == valid.is_series(series)
+fn check(series: Series, is_replaced: Bool, edit zones: Zones) {
+  claim succeeds == if is_replaced { valid.is_replaceable(series) } else { valid.is_series(series) }
 
   clocks = zones.named(series.time_zone) else fail Problem.unknown_time_zone(series.time_zone)
-  _ = checks.check_series(series, clocks)
+  if is_replaced {
+    checks.check_replaced(series, clocks)
+  } else {
+    _ = checks.check_series(series, clocks)
+  }
 }
 
 // Returns what becomes of an earlier series. `today` is none if it's missing from today's list.
 fn next_version(earlier: Series, today: Series?, now: Moment, edit zones: Zones) -> Series {
-  proved require valid.is_series(earlier)
-  proved require if today is some(series) { valid.is_series(series) and series.id == earlier.id }
+  proved require match today {
+    some(series) =>
+      valid.is_replaceable(earlier) and valid.is_series(series) and series.id == earlier.id
+    none => valid.is_series(earlier)
+  }
+
   claim if succeeds {
     result.id == earlier.id and valid.is_series(result) and history.follows(earlier, result, now)
   }
@@ -120,8 +145,8 @@ fn next_version(earlier: Series, today: Series?, now: Moment, edit zones: Zones)
 // Returns today's series, with an event for each session that had one of its own. An app that has
 // imported such an event may keep it, so a later file has to replace it.
 fn continued(earlier: Series, today: Series) -> Series {
-  proved require valid.moves_are_sound(earlier)
-  proved require valid.moves_are_sound(today) and valid.cancels_only_starts(today)
+  proved require valid.is_replaceable(earlier) and valid.is_series(today)
+  claim if succeeds and history.say_the_same(earlier, result) { valid.is_series(earlier) }
   claim if succeeds {
     result.id == today.id
       and result.reminders == today.reminders
@@ -155,12 +180,15 @@ fn continued(earlier: Series, today: Series) -> Series {
     dropped.has(start) or restored.any(move => move.from == start)
   }
 
-  Series {
+  next = Series {
     ..today,
     starts: today.starts + dropped,
     moves: today.moves + restored,
     cancelled: today.cancelled + dropped,
   }
+
+  proof if history.say_the_same(earlier, next) { needed_no_correction(earlier, today, next) }
+  next
 }
 
 // Cancels what's left of a series that's missing from today's list.
@@ -204,7 +232,8 @@ fn discontinued(series: Series, now: Moment, clocks: TimeZone) -> Series {
 // Gives `next` its revision. If nothing has changed this returns `earlier`, since `next` might list
 // its moves in another order, and so be written as other bytes.
 fn revised(earlier: Series, take next: Series, now: Moment, edit zones: Zones) -> Series {
-  proved require valid.is_series(earlier) and valid.moves_are_sound(next)
+  proved require valid.moves_are_sound(earlier) and valid.moves_are_sound(next)
+  proved require if history.say_the_same(earlier, next) { valid.is_series(earlier) }
   proved require next.id == earlier.id and history.keeps_events(earlier, next)
   claim if succeeds {
     result.id == earlier.id and valid.is_series(result) and history.follows(earlier, result, now)
@@ -224,6 +253,6 @@ fn revised(earlier: Series, take next: Series, now: Moment, edit zones: Zones) -
   next.updated = now
 
   // A kept list that can't be written would stop every later update.
-  check(next, edit zones)
+  check(next, is_replaced: false, edit zones)
   next
 }

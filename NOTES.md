@@ -20,6 +20,8 @@ None.
 11. A cancelled session never reminds me.
 12. A program that imports the package can be released.
 13. Writing accepts every list that an update returns.
+14. An update changes a missing series only by cancelling, and by the revision and time of change that
+    go with that.
 
 ## Other rules
 - Starts may come in any order, and one that's listed twice is one session.

@@ -189,12 +189,13 @@ says what has to be in it. For every call that succeeds:
   original starts.
 - **A missing series keeps the sessions that began before the update, and no others take place.** A
   moved session begins at its new time, and a cancelled one stays cancelled.
-- **A series in today's list has today's reminders, and a missing one keeps its own,** in some order,
-  unless it comes back cancelled as a whole.
+- **A missing series changes only by cancelling,** and by its revision and time of change. It keeps
+  its starts, moves, texts, people, reminders and all else.
+- **A series in today's list has today's reminders,** in some order, unless it comes back cancelled as
+  a whole.
 
-It's only tested that a series gets today's time zone, moves, length, texts and people, that passing
-the same timetable again leaves its revision alone, and that a missing series keeps its title and
-moves. Nothing checks that one that's ended partway through keeps its location, description and people.
+It's only tested that a series gets today's time zone, moves, length, texts and people, and that
+passing the same timetable again leaves its revision alone.
 
 **`load` returns exactly the list that `save` was given.**
 
@@ -235,8 +236,8 @@ written as they are.
 - **That the latest file replaces whatever an app imported from earlier ones.** Drawn runs of updates
   compare each file with all those before it, and with a plain model
   ([src/history.tests](src/history.tests)).
-- **That a session goes back to its original start when its move is undone,** and when a missing series
-  is cancelled as a whole.
+- **That a session goes back to its original start when its move is undone,** and which missing series
+  are cancelled as a whole.
 - **That a skipped time or a refused address stops an update only if the result would keep it,** by
   drawn updates, and that both ways out work.
 - **That `update` refuses nothing else,** and that `load` refuses text that's cut short or isn't a

@@ -32,9 +32,23 @@ pub spec fn is_listed(next: Series, earlier: [Series], today: Series, now: Momen
 // What becomes of a series that's missing from it: only the sessions that have begun are left.
 pub spec fn is_missing(next: Series, earlier: Series, now: Moment) -> Bool {
   opaque
-  follows(earlier, next, now) and has_reminders_of(next, earlier) and every start: LocalTime {
+  follows(earlier, next, now) and only_cancels(earlier, next) and every start: LocalTime {
     takes_place(next, start) == (takes_place(earlier, start) and has_begun(earlier, start, now))
   }
+}
+
+// They differ only in what's cancelled, the revision and the time of change, and nothing that was
+// cancelled has come back.
+pub spec fn only_cancels(earlier: Series, next: Series) -> Bool {
+  next == Series {
+    ..earlier,
+    cancelled: next.cancelled,
+    is_cancelled: next.is_cancelled,
+    revision: next.revision,
+    updated: next.updated,
+  }
+    and earlier.cancelled.is_prefix_of(next.cancelled)
+    and (next.is_cancelled or not earlier.is_cancelled)
 }
 
 pub spec fn takes_place(series: Series, start: LocalTime) -> Bool {

@@ -195,8 +195,7 @@ fn continued(earlier: Series, today: Series) -> Series {
 fn discontinued(series: Series, now: Moment, clocks: TimeZone) -> Series {
   proved require valid.moves_are_sound(series)
     and identical(TimeZone.named(series.time_zone), some(clocks))
-  claim result.id == series.id
-    and result.reminders == series.reminders
+  claim history.only_cancels(series, result)
     and valid.moves_are_sound(result)
     and history.keeps_events(series, result)
   claim every start: LocalTime {
@@ -246,6 +245,9 @@ fn revised(earlier: Series, take next: Series, now: Moment, edit zones: Zones) -
   }
 
   claim if succeeds { history.has_reminders_of(result, old next) }
+  claim if succeeds and history.only_cancels(earlier, old next) {
+    history.only_cancels(earlier, result)
+  }
 
   if content.is_same(earlier, next) { return earlier }
 

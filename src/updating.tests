@@ -269,6 +269,28 @@ test "a missing series loses the sessions that haven't begun, going by their mov
   expect missing(early, "2027-01-20T11:00") == early
 }
 
+test "a missing series that's ended partway through keeps its details and its people" {
+  earlier = Series {
+    ..attended_by("ann@example.org"),
+    location: "Studio 2",
+    description: "Bring an apron",
+    organizer: Person { email: "eva@example.org" },
+  }
+
+  ended = missing(earlier, "2027-01-20T11:00")
+  expect outline(ended)
+    == "SEQUENCE:1 {weekly} SEQUENCE:1 DTSTART:26T18 RECURRENCE-ID:26T18 STATUS:CANCELLED"
+
+  details: List<Text> = [
+    "LOCATION:Studio 2",
+    "DESCRIPTION:Bring an apron",
+    "ORGANIZER:mailto:eva@example.org",
+    "ATTENDEE:mailto:ann@example.org",
+  ]
+
+  expect lines_of(file(ended), "LOCATION DESCRIPTION ORGANIZER ATTENDEE") == details + details
+}
+
 test "a missing series that hasn't begun is cancelled as a whole, and can come back" {
   cancelled = missing(postponed(), "2027-01-01T12:00")
   expect cancelled == Series { ..postponed(), is_cancelled: true, revision: 1, updated: new_year() }

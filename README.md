@@ -70,6 +70,8 @@ Both events end with the reminder:
   `mailto:ann@example.org` and `<ann@example.org>` are refused, and nothing is repaired. Passing this
   rule doesn't make an address real.
 - **Everyone who gets a file can read its attendees,** so give each customer their own.
+- **A file defines a zone only for the span of its own sessions.** An app that keeps the first
+  definition of a zone's name may show a later file's sessions at the wrong time.
 - **`write` fails** with `BadDomain`, or with `BadSeries`, which has the series' id and a `Problem`.
   Both print as a sentence.
 
@@ -104,10 +106,14 @@ fn publish(today: [Series]) {
   is removed from the calendar, or shown as cancelled if it had an event of its own.
 - **A series that's missing from today's list stays,** and its sessions that haven't begun are
   cancelled. If none has begun, it's cancelled as a whole.
+- **Never pass a timetable that's empty by mistake,** as after a failed query. It cancels every session
+  to come, with no error. The real list restores them, but in a series that had begun, each keeps an
+  event of its own for good, which can make the file far larger.
 - **`update` sets `revision` and `updated`** when a series' events change. Yours count only for a new
   series. Other reminders are a change, unless the series stays cancelled as a whole.
 - **A session that was ever moved or cancelled keeps its own event,** so the result may have moves and
   cancellations that today's list doesn't. That series' time zone can no longer change.
+- **Another name for the same zone counts as a change of zone,** as from Europe/Kiev to Europe/Kyiv.
 - **Keep one list for each calendar,** run one round on it at a time, and always use the same domain.
   If you've already sent out a file, begin with the list that it was written from.
 - **`update` fails** with `BadSeries`: for a series in either list that `write` would refuse, except as

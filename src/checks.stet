@@ -200,7 +200,6 @@ fn has_white_space(text: Str) -> Bool {
   claim result == any code in utf8_chars(text) { valid.is_white_space(code) }
 
   prove text.char_list().map(c => Int(u32(c))) == utf8_chars(text)
-  prove every c: Char { c.is_space() == valid.is_white_space(Int(c)) }
   text.chars.any(c => c.is_space())
 }
 

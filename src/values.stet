@@ -157,7 +157,7 @@ proof fn duration_reads_back(wire: [u8], hours: Size, minutes: Size, seconds: Si
 
   // The reader takes the three counts off the front, one at a time.
   count_reads_back(unless_zero(hours), 'H', after_hours)
-  count_reads_back(shown_minutes, 'M', after_minutes)
+  count_reads_back(shown_minutes, 'M', after_minutes)  // The prover could find this one by itself.
   count_reads_back(unless_zero(seconds), 'S', [])
 }
 

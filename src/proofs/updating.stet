@@ -25,9 +25,6 @@ proof fn needed_no_correction(earlier: Series, today: Series, next: Series) {
 
   clocks = TimeZone.named(earlier.time_zone) else return
   valid_is_current(today, clocks)
-  prove is_current(today, clocks)
-  prove every start in next.starts { clocks.instant(start) is not none }
-  prove every move in next.moves { clocks.instant(move.to) is not none }
   same_is_current(earlier, next, clocks)
   current_is_valid(earlier, clocks)
 }
@@ -42,31 +39,13 @@ proof fn same_is_current(a: Series, b: Series, clocks: TimeZone) {
   claim is_current(a, clocks)
 
   prove every start in a.starts { clocks.instant(start) is not none }
-  prove every move in a.moves { history.move_of(a, move.from) == move }
   prove every move in a.moves {
     history.event_at(a, move.from) == history.event_at(b, move.from)
       and history.move_of(b, move.from).to == move.to
   }
-
-  prove every move in a.moves { clocks.instant(move.to) is not none }
-  prove every at, attendee in a.attendees { attendee.email == b.attendees[at].email }
 }
 
 proof fn current_is_valid(series: Series, clocks: TimeZone) {
   require valid.has_valid_fields(series, clocks, is_replaced: true), is_current(series, clocks)
   claim valid.has_valid_fields(series, clocks, is_replaced: false)
-
-  prove every start in series.starts {
-    valid.is_session(start, series.length, clocks, is_replaced: false)
-  }
-
-  prove every move in series.moves {
-    valid.is_session(move.to, move.length else series.length, clocks, is_replaced: false)
-  }
-
-  prove every move in series.moves {
-    valid.is_move(move, series.length, clocks, is_replaced: false)
-  }
-
-  prove every attendee in series.attendees { valid.is_person(attendee, is_replaced: false) }
 }

@@ -24,59 +24,54 @@ None.
     go with that.
 
 ## Other rules
+These are the ones that neither SPEC.md nor README.md gives.
+
+### Patterns
 - Starts may come in any order, and one that's listed twice is one session.
-- A rule needn't begin at the earliest session, so an added date may come before its first date.
-- Of two rules with as many exceptions, the one with fewer added dates wins. At one time of day, a
-  remaining tie goes to the rule that names fewer days, and then to weekly, monthly and daily in that
-  order.
-- A start that the clocks skip is refused. One that they show twice means the first.
-- A rule may cross a skipped time, which is then excluded. But it may not if a supplied session is
-  where an app could shift that time to (03:30 for a skipped 02:30), since the exclusion would remove
-  that session. Rule 1 comes before rule 2 there.
-- A rule ends with COUNT, or with UNTIL if it crosses a skipped time.
+- At one time of day, a tie between rules with as many added and excluded dates goes to the one that
+  names fewer days, and then to weekly, monthly and daily in that order.
+- A rule ends with COUNT, or with UNTIL if it crosses a skipped time. It may not cross one if a
+  supplied session is where an app could shift that time to (03:30 for a skipped 02:30), since the
+  exclusion would remove that session. Rule 1 comes before rule 2 there.
 - A single session has no rule. If it has an event of its own, or the series has no pattern, it gets
   a rule that gives one day.
-- A session may be moved to another session's time.
-- Times and lengths are whole seconds, within the years 1 to 9999. A length may be zero.
-- A CR, CR LF, U+0085, U+2028 or U+2029 in a text or a name becomes a line feed. ASCII control
-  characters other than line breaks and the tab are refused, and those outside ASCII arrive unchanged.
-- An empty title, location or description is left out.
-- An id or a domain may have no control character of any kind, and no U+2028 or U+2029.
+
+### What writing accepts
+- Times and lengths are whole seconds, within the years 1 to 9999. A length may be zero. A time that
+  the clocks skip is refused.
+- A text or a name may have no ASCII control character but line breaks and the tab. An id or a domain
+  may have no control character of any kind, and no U+2028 or U+2029.
+- Only a start can be moved or cancelled. A session may be moved to another session's time, and
+  cancelling it twice is cancelling it once.
+- A reminder that's out of range is refused even in a cancelled series.
 - A series with no sessions is refused, and one bad series fails the whole file. A calendar with no
   series is allowed.
-- The file has no METHOD, so it's for importing or subscribing to, and isn't an invitation.
-- A cancelled session stays among the starts, counts for the pattern, and has an event of its own with
-  STATUS:CANCELLED, at its new time if it's moved. Cancelling it twice is cancelling it once, and
-  cancelling a time that isn't a start is refused.
-- A series that's cancelled as a whole has that status on every event. Other events have no status.
-- A series' own event comes first, then its moves, and then its other cancelled sessions, each in the
-  order that they're listed.
-- A reminder is a whole number of seconds from zero to 28 days of 24 hours. Any other is refused, even
-  in a cancelled series. One that's listed twice is one reminder.
-- Each event that isn't cancelled ends with a VALARM for each reminder, longest first. Its lines are
-  ACTION:DISPLAY, a TRIGGER with a minus sign and the reminder in the form of a length, and a
-  DESCRIPTION with that event's title, or "Reminder" if that's empty.
-- An update matches series by id. It returns today's in order, and then the missing ones in their
-  earlier order. A new series is returned as supplied. For any other, today's revision and time of
-  change are ignored.
-- A session that had an event of its own keeps one for good, at its original start and with the
-  series' details unless today's list moves it. If it's no longer among the starts, it's cancelled.
-- A missing series stays. Its sessions that begin at or after the update, by their moved times, are
-  cancelled. If none began earlier, cancelled or not, it's cancelled as a whole instead. One that's
-  already cancelled as a whole stays as it is.
-- A series whose events say the same as before is returned as the earlier list has it. The kind of a
-  line break doesn't count, nor whether a move repeats a detail of its series or leaves it out. Nor do
-  the order and repeats of reminders, or any reminders of a series that's cancelled as a whole. The
-  order of attendees does. Any other series gets the earlier revision plus one, and the time of the
-  update.
-- An update is refused for a series that writing would refuse, in either list, for a revision that
-  would pass its limit, and for a new time zone where a session had an event of its own.
-- But an earlier series that today's list names may have any address, and a skipped time anywhere but
-  at the original start of a session with an event of its own. Anything else that's wrong with it is
-  still refused, and is what the refusal names. For the limit of the year 9999, a skipped time is read
-  as if the clocks hadn't changed.
-- It's also refused, as `out_of_range`, if writing would refuse its result. That takes a time of update
-  outside the years 1 to 9999, or a dropped session that today's length would carry past 9999.
-- Any list can be saved and loaded, even one that writing would refuse. Loading refuses text that's cut
-  short or isn't a saved list.
-- A series with no reminders is saved without that field, and one that lacks it loads with none.
+- A refusal names the first fault: in the domain, and then in each series in turn. Within a series,
+  the order is a repeated id, the zone, the id, the time of change, the texts, each person, each start,
+  each move's time and texts, what's moved, what's cancelled and the reminders.
+
+### The file
+- It has no METHOD, so it's for importing or subscribing to, and isn't an invitation.
+- Its zones are defined in the order in which its series first use them. Only the name "UTC" is written
+  with a Z and needs no definition.
+- A series' moves come before its other cancelled sessions, each in the order that they're listed. A
+  cancelled session counts for the pattern.
+- A CR, CR LF, U+0085, U+2028 or U+2029 in a text or a name is a line break. An empty title, location
+  or description is left out.
+- A TRIGGER is a minus sign and the reminder in the form of a length, even for a reminder of zero.
+
+### Updating and saving
+- Missing series keep their earlier order. A past session keeps one from being cancelled as a whole,
+  even if that session was cancelled. One that's already cancelled as a whole stays as it is.
+- An event that's kept for a session that today's list doesn't move is at its original start, and has
+  the series' details.
+- These aren't a change: the kind of a line break, whether a move repeats a detail of its series or
+  leaves it out, and the order and repeats of starts, moves, cancellations and reminders. The order of
+  attendees is one.
+- An update names the first fault in the earlier list, then in today's, and then in its result. In an
+  earlier series that today's list names, it passes over the addresses and skipped times that today's
+  can correct, and reads such a time as if the clocks hadn't changed. A result is refused as
+  `out_of_range` for a time of update outside the years 1 to 9999, or for a dropped session that
+  today's length would carry past 9999.
+- Any list can be saved and loaded, even one that writing would refuse. A series with no reminders is
+  saved without that field, and one that lacks it loads with none.

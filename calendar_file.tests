@@ -87,6 +87,20 @@ test "series in one zone share a definition that covers them all" {
   expect lines_of(text, "UID") == ["UID:pottery@example.com", "UID:later@example.com"]
 }
 
+test "each zone but UTC is defined once, in the order of its first use" {
+  zones = ["Europe/London", "UTC", "Etc/UTC", "Europe/Berlin", "Europe/London"]
+  text = write("example.com", List.filled_by(5, n => Series {
+    ..pottery(january),
+    id: "{n}",
+    time_zone: zones[n],
+  }))
+
+  expect text.lines().filter(line => line.starts_with("TZID:"))
+    == ["TZID:Europe/London", "TZID:Etc/UTC", "TZID:Europe/Berlin"]
+  expect lines_of(text, "DTSTART")[1..3]
+    == ["DTSTART:20270105T180000Z", "DTSTART;TZID=Etc/UTC:20270105T180000"]
+}
+
 test "a zone's definition reaches the end of a session that runs over a change of the clocks" {
   eve = "2027-03-27T23:00"
   expect not file(Series { ..pottery(eve), length: 2h }).contains("TZNAME:CEST")

@@ -6,6 +6,17 @@ pub fn day(date: Str) -> DayNumber { (Date.parse(date) else panic("not a date"))
 
 pub fn at(text: Str) -> LocalTime { LocalTime.read(text) else panic("not a local time") }
 
+pub fn utc(text: Str) -> Moment {
+  local = at(text)
+  local.date.at(local.time)
+}
+
+// Noon in Berlin, between the third and fourth sessions of `january`.
+pub fn noon() -> Moment { utc("2027-01-20T11:00") }
+
+// Berlin's clocks skip this time.
+pub fn skipped() -> LocalTime { at("2027-03-28T02:30") }
+
 pub const january = "2027-01-05T18:00 2027-01-12T18:00 2027-01-19T18:00 2027-01-26T18:00"
 
 pub fn pottery(starts: Str = "2027-01-05T18:00 2027-01-12T18:00") -> Series {

@@ -1,10 +1,5 @@
 import ../calendar_file { Move, Person, load, save, update, write }
-import ./helpers { at, file, january, lines_of, move, pottery }
-
-fn utc(text: Str) -> Moment {
-  local = at(text)
-  local.date.at(local.time)
-}
+import ./helpers { at, file, january, lines_of, move, noon, pottery, skipped, utc }
 
 fn new_year() -> Moment { utc("2027-01-01T12:00") }
 
@@ -236,6 +231,19 @@ test "the time zone can change only if no session has had an event of its own" {
   expect refusal([earlier], [in_london], new_year()) == of_pottery(:time_zone_changed)
 }
 
+test "another name for the same zone is a change of zone" {
+  kiev = Series { ..pottery(january), time_zone: "Europe/Kiev" }
+  kyiv = Series { ..kiev, time_zone: "Europe/Kyiv" }
+  expect update([kiev], [kyiv], noon()) == [Series { ..kyiv, revision: 1, updated: noon() }]
+
+  cancelled = [at("2027-01-12T18:00")]
+  expect update(
+    [Series { ..kiev, cancelled }],
+    [Series { ..kyiv, cancelled }],
+    noon(),
+  ) fails BadSeries { id: "pottery", problem: :time_zone_changed }
+}
+
 test "a dropped session isn't kept with a length that can't be written" {
   last = "9999-12-31T18:00"
   earlier = Series { ..pottery("9999-12-01T18:00 {last}"), cancelled: [at(last)] }
@@ -303,6 +311,14 @@ test "a missing series that hasn't begun is cancelled as a whole, and can come b
   expect outline(both[1]) == "SEQUENCE:2 {weekly} SEQUENCE:2 DTSTART:12T18 RECURRENCE-ID:12T18"
 }
 
+test "the real list undoes an empty one, but each session that was to come keeps an event" {
+  ended = missing(pottery(january), "2027-01-13T11:00")
+  expect update([ended], [pottery(january)], utc("2027-01-13T11:01")).map(outline) == [
+    "SEQUENCE:2 {weekly} SEQUENCE:2 DTSTART:19T18 RECURRENCE-ID:19T18 "
+      + "SEQUENCE:2 DTSTART:26T18 RECURRENCE-ID:26T18",
+  ]
+}
+
 test "a missing series isn't cancelled as a whole if a session is past, even a cancelled one" {
   earlier = Series { ..pottery(), cancelled: [at("2027-01-05T18:00")] }
   series = missing(earlier, "2027-01-06T00:00")
@@ -320,11 +336,6 @@ test "a missing series at the last revision is refused only if it would change" 
   expect missing(last, "2027-02-01T00:00") == last
   expect refusal([last], [], new_year()) == of_pottery(:revision_at_limit)
 }
-
-fn noon() -> Moment { utc("2027-01-20T11:00") }
-
-// Berlin's clocks skip this time.
-fn skipped() -> LocalTime { at("2027-03-28T02:30") }
 
 fn night(last: Str = "02:30") -> Series {
   starts = "2027-03-14T02:30 2027-03-21T02:30 2027-03-28T{last}"
@@ -370,6 +381,27 @@ test "a missing series with a skipped time is refused until one update corrects 
     pottery(january),
     Series { ..night("03:30"), is_cancelled: true, revision: 5, updated: noon() },
   ]
+}
+
+test "a missing series with a refused address is refused until one update corrects it" {
+  earlier = Series {
+    ..pottery(january),
+    revision: 3,
+    organizer: Person { email: "<eva@example.org>" },
+  }
+
+  expect update([earlier], [], noon()) fails BadSeries {
+    id: "pottery",
+    problem: :bad_email("<eva@example.org>"),
+  }
+
+  // This is the README's way out.
+  today = Series { ..pottery(january), organizer: Person { email: "eva@example.org" } }
+  [ended] = update(update([earlier], [today], noon()), [], noon()) else panic("one series")
+  expect outline(ended)
+    == "SEQUENCE:5 {weekly} SEQUENCE:5 DTSTART:26T18 RECURRENCE-ID:26T18 STATUS:CANCELLED"
+  expect lines_of(file(ended), "ORGANIZER")
+    == ["ORGANIZER:mailto:eva@example.org", "ORGANIZER:mailto:eva@example.org"]
 }
 
 test "a skipped start is refused until its own event is taken out of the earlier list" {

@@ -10,33 +10,14 @@ import ./values
 
 const longest_reminder = 28 * 24h
 
-// The instants from the start of one session to the end of the same or a later one.
-pub data Span { from: Moment, to: Moment }
-
-pub fn Span.joined(self, other: Span) -> Span {
-  Span { from: min(@from, other.from), to: max(@to, other.to) }
-}
-
-// Whether a session lies within the span, from its start to its end.
-pub spec fn Span.covers(self, start: LocalTime, length: Duration, clocks: TimeZone) -> Bool {
-  clocks.instant(start) is some(from) and @from <= from and from + length <= @to
-}
-
-pub spec fn Span.covers_series(self, series: Series, clocks: TimeZone) -> Bool {
-  (every start in series.starts { @covers(start, series.length, clocks) })
-    and every move in series.moves { @covers(move.to, move.length else series.length, clocks) }
-}
-
-// Checks a series, and returns the span of all of its sessions. `clocks` is its zone.
-pub fn check_series(series: Series, clocks: TimeZone) -> Span {
+// `clocks` is the series' zone.
+pub fn check_series(series: Series, clocks: TimeZone) {
   proved require identical(TimeZone.named(series.time_zone), some(clocks))
   claim succeeds == valid.is_series(series)
-  claim if succeeds { result.covers_series(series, clocks) }
 
-  span = series_span(series, clocks, is_replaced: false)
+  check_fields(series, clocks, is_replaced: false)
   check_overrides(series)
   check_reminders(series.reminders)
-  span
 }
 
 // Checks an earlier series that today's list names. What today's replaces may be out of date, so
@@ -45,7 +26,7 @@ pub fn check_replaced(series: Series, clocks: TimeZone) {
   proved require identical(TimeZone.named(series.time_zone), some(clocks))
   claim succeeds == valid.is_replaceable(series)
 
-  _ = series_span(series, clocks, is_replaced: true)
+  check_fields(series, clocks, is_replaced: true)
   check_overrides(series)
   check_reminders(series.reminders)
 
@@ -55,9 +36,8 @@ pub fn check_replaced(series: Series, clocks: TimeZone) {
   }
 }
 
-fn series_span(series: Series, clocks: TimeZone, is_replaced: Bool) -> Span {
+fn check_fields(series: Series, clocks: TimeZone, is_replaced: Bool) {
   claim succeeds == valid.has_valid_fields(series, clocks, is_replaced)
-  claim if succeeds and not is_replaced { result.covers_series(series, clocks) }
 
   if not is_key(series.id) { fail Problem.bad_id }
   if not is_in_range(series.updated) { fail Problem.out_of_range }
@@ -65,43 +45,20 @@ fn series_span(series: Series, clocks: TimeZone, is_replaced: Bool) -> Span {
   if series.organizer is some(organizer) { check_person(organizer, is_replaced) }
   for attendee in series.attendees { check_person(attendee, is_replaced) }
 
-  var span = starts_span(series.starts, series.length, clocks, is_replaced)
-  for move in series.moves {
-    span = span.joined(move_span(move, series.length, clocks, is_replaced))
-  }
+  if series.starts.is_empty() { fail Problem.no_sessions }
+  for start in series.starts { check_session(start, series.length, clocks, is_replaced) }
+  for move in series.moves { check_move(move, series.length, clocks, is_replaced) }
 
-  // Without this step, the first claim takes a long search.
+  // Without this step, the claim takes a long search.
   prove valid.is_text(series.title.bytes)
-  span
 }
 
-fn starts_span(starts: [LocalTime], length: Duration, clocks: TimeZone, is_replaced: Bool) -> Span {
-  claim succeeds
-    == (starts.size > 0
-      and every start in starts { valid.is_session(start, length, clocks, is_replaced) })
-  claim if succeeds and not is_replaced {
-    every start in starts { result.covers(start, length, clocks) }
-  }
-
-  first = starts.first() else fail Problem.no_sessions
-  var span = session_span(first, length, clocks, is_replaced)
-  for at in 1..starts.size {
-    span = span.joined(session_span(starts[at], length, clocks, is_replaced))
-  }
-
-  span
-}
-
-fn move_span(move: Move, usual_length: Duration, clocks: TimeZone, is_replaced: Bool) -> Span {
+fn check_move(move: Move, usual_length: Duration, clocks: TimeZone, is_replaced: Bool) {
   claim succeeds == valid.is_move(move, usual_length, clocks, is_replaced)
-  claim if succeeds and not is_replaced {
-    result.covers(move.to, move.length else usual_length, clocks)
-  }
 
-  span = session_span(move.to, move.length else usual_length, clocks, is_replaced)
+  check_session(move.to, move.length else usual_length, clocks, is_replaced)
   if move.title is some(title) { check_text(title) }
   if move.location is some(location) { check_text(location) }
-  span
 }
 
 // Whether an id or a domain can be part of an identifier. A line break can't become a line feed
@@ -146,9 +103,8 @@ fn check_reminders(reminders: [Duration]) {
   }
 }
 
-fn session_span(start: LocalTime, length: Duration, clocks: TimeZone, is_replaced: Bool) -> Span {
+fn check_session(start: LocalTime, length: Duration, clocks: TimeZone, is_replaced: Bool) {
   claim succeeds == valid.is_session(start, length, clocks, is_replaced)
-  claim if succeeds and not is_replaced { result.covers(start, length, clocks) }
 
   if length < 0s { fail Problem.negative_length }
 
@@ -165,7 +121,6 @@ fn session_span(start: LocalTime, length: Duration, clocks: TimeZone, is_replace
   }
 
   if start.time.ms != 0 or length.micros() % 1_000_000 != 0 { fail Problem.fraction_of_second }
-  Span { from, to }
 }
 
 // A year has four digits, and many apps have no year 0.

@@ -1,7 +1,6 @@
 // Lays out the text of a calendar.
 import zone { LocalTime }
 import ../calendar_file { Person, Series }
-import ./checks { Span }
 import ./entry { Entry, Event, is_in_whole_seconds }
 import ./faithful
 import ./lines { Lines }
@@ -12,6 +11,7 @@ import ./reader/field { Value }
 import ./reader/folding { is_folded }
 import ./reader/sessions
 import ./rule_end { ended_rule, means }
+import ./span { Span }
 import ./time_zone { TimeZone }
 import ./valid
 import ./values

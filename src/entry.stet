@@ -1,11 +1,12 @@
 // Turns the caller's series into the entries of a calendar.
 import zone { LocalTime }
 import ../calendar_file { BadDomain, BadSeries, Problem, Series }
-import ./checks { Span }
+import ./checks
 import ./faithful
 import ./overrides
 import ./recurrence { Recurrence }
 import ./search
+import ./span { Span }
 import ./time_zone { TimeZone }
 import ./valid
 
@@ -181,13 +182,16 @@ fn entry_for(uid: Str, series: Series) -> Entry {
   claim if succeeds { result.uid == uid and result.series == series }
 
   clocks = TimeZone.named(series.time_zone) else fail Problem.unknown_time_zone(series.time_zone)
-  span = checks.check_series(series, clocks)
+  checks.check_series(series, clocks)
 
   starts = in_order(series.starts)
+  instants = starts.filter_map(start => clocks.instant(start))
+  prove every start in series.starts { starts.has(start) and clocks.instant(start) is not none }
+  span = Span.of(series, instants, clocks)
 
   // On the night that the clocks skip 02:30, excluding it would also remove a session at 03:30.
-  instants = Set.of(starts.filter_map(start => clocks.instant(start)))
-  recurrence = search.best_recurrence(starts, start => clocks.may_shift_onto(start, instants))
+  taken = Set.of(instants)
+  recurrence = search.best_recurrence(starts, start => clocks.may_shift_onto(start, taken))
   Entry { uid, series, clocks, span, recurrence, reminders: longest_first(series.reminders) }
 }
 

@@ -101,7 +101,7 @@ fn check(series: Series, is_replaced: Bool, edit zones: Zones) {
   if is_replaced {
     checks.check_replaced(series, clocks)
   } else {
-    _ = checks.check_series(series, clocks)
+    checks.check_series(series, clocks)
   }
 }
 

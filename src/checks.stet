@@ -10,25 +10,20 @@ import ./values
 
 const longest_reminder = 28 * 24h
 
-// `clocks` is the series' zone.
+// Checks a series that's to be written. `clocks` is its zone.
 pub fn check_series(series: Series, clocks: TimeZone) {
   proved require identical(TimeZone.named(series.time_zone), some(clocks))
   claim succeeds == valid.is_series(series)
 
-  check_fields(series, clocks, is_replaced: false)
-  check_overrides(series)
-  check_reminders(series.reminders)
+  check_in_order(series, clocks, :no_faults)
 }
 
-// Checks an earlier series that today's list names. What today's replaces may be out of date, so
-// this accepts any address, and most times that the clocks skip.
-pub fn check_replaced(series: Series, clocks: TimeZone) {
+// Checks an earlier series that today's list names, and so can correct.
+pub fn check_correctable(series: Series, clocks: TimeZone) {
   proved require identical(TimeZone.named(series.time_zone), some(clocks))
-  claim succeeds == valid.is_replaceable(series)
+  claim succeeds == valid.is_correctable(series)
 
-  check_fields(series, clocks, is_replaced: true)
-  check_overrides(series)
-  check_reminders(series.reminders)
+  check_in_order(series, clocks, :correctable_faults)
 
   // A session that has an event of its own keeps it for good, and that refers to its start.
   for start in overrides.starts(series) {
@@ -36,27 +31,73 @@ pub fn check_replaced(series: Series, clocks: TimeZone) {
   }
 }
 
-fn check_fields(series: Series, clocks: TimeZone, is_replaced: Bool) {
-  claim succeeds == valid.has_valid_fields(series, clocks, is_replaced)
+// A refused address and a skipped time are the correctable faults. A series that was once written
+// can come to have them, when the rule for addresses or a country's clocks change. The two methods
+// below are all that allowing them changes.
+type Allowed = no_faults | correctable_faults
+
+fn Allowed.check_person(self, person: Person) {
+  claim succeeds
+    == (valid.is_text(person.name.bytes)
+      and (self is :correctable_faults or valid.is_address(person.email)))
+
+  check_text(person.name)
+  if self is :no_faults and not is_address(person.email) { fail Problem.bad_email(person.email) }
+}
+
+fn Allowed.check_session(self, start: LocalTime, length: Duration, clocks: TimeZone) {
+  claim succeeds
+    == (valid.is_session(start, length, clocks)
+      and (self is :correctable_faults or clocks.instant(start) is not none))
+
+  if length < 0s { fail Problem.negative_length }
+
+  from = match self {
+    // Apps disagree on whether such a session is earlier, later or not there at all.
+    :no_faults => clocks.instant(start) else fail Problem.skipped_time(start)
+    :correctable_faults => clocks.instant_even_if_skipped(start)
+  }
+
+  if start.date.year == 0 or not is_in_range(from) or not is_in_range(from + length) {
+    fail Problem.out_of_range
+  }
+
+  if start.time.ms != 0 or length.micros() % 1_000_000 != 0 { fail Problem.fraction_of_second }
+}
+
+// A refusal names the first fault that this meets. The correctable ones come among the others, so
+// they can't have a pass of their own.
+fn check_in_order(series: Series, clocks: TimeZone, allowed: Allowed) {
+  claim succeeds
+    == (valid.is_sound(series, clocks)
+      and (allowed is :correctable_faults or valid.needs_no_correction(series, clocks)))
+
+  check_details(series)
+  if series.organizer is some(organizer) { allowed.check_person(organizer) }
+  for attendee in series.attendees { allowed.check_person(attendee) }
+
+  if series.starts.is_empty() { fail Problem.no_sessions }
+  for start in series.starts { allowed.check_session(start, series.length, clocks) }
+  for move in series.moves {
+    allowed.check_session(move.to, move.length else series.length, clocks)
+    check_move_texts(move)
+  }
+
+  check_overrides(series)
+  check_reminders(series.reminders)
+}
+
+fn check_details(series: Series) {
+  claim succeeds == valid.has_valid_details(series)
 
   if not is_key(series.id) { fail Problem.bad_id }
   if not is_in_range(series.updated) { fail Problem.out_of_range }
   for text in [series.title, series.location, series.description] { check_text(text) }
-  if series.organizer is some(organizer) { check_person(organizer, is_replaced) }
-  for attendee in series.attendees { check_person(attendee, is_replaced) }
-
-  if series.starts.is_empty() { fail Problem.no_sessions }
-  for start in series.starts { check_session(start, series.length, clocks, is_replaced) }
-  for move in series.moves { check_move(move, series.length, clocks, is_replaced) }
-
-  // Without this step, the claim takes a long search.
-  prove valid.is_text(series.title.bytes)
 }
 
-fn check_move(move: Move, usual_length: Duration, clocks: TimeZone, is_replaced: Bool) {
-  claim succeeds == valid.is_move(move, usual_length, clocks, is_replaced)
+fn check_move_texts(move: Move) {
+  claim succeeds == valid.has_valid_texts(move)
 
-  check_session(move.to, move.length else usual_length, clocks, is_replaced)
   if move.title is some(title) { check_text(title) }
   if move.location is some(location) { check_text(location) }
 }
@@ -103,38 +144,11 @@ fn check_reminders(reminders: [Duration]) {
   }
 }
 
-fn check_session(start: LocalTime, length: Duration, clocks: TimeZone, is_replaced: Bool) {
-  claim succeeds == valid.is_session(start, length, clocks, is_replaced)
-
-  if length < 0s { fail Problem.negative_length }
-
-  // Apps disagree on whether such a session is earlier, later or not there at all.
-  from = if is_replaced {
-    clocks.instant_even_if_skipped(start)
-  } else {
-    clocks.instant(start) else fail Problem.skipped_time(start)
-  }
-
-  to = from + length
-  if start.date.year == 0 or not is_in_range(from) or not is_in_range(to) {
-    fail Problem.out_of_range
-  }
-
-  if start.time.ms != 0 or length.micros() % 1_000_000 != 0 { fail Problem.fraction_of_second }
-}
-
 // A year has four digits, and many apps have no year 0.
 fn is_in_range(moment: Moment) -> Bool {
   claim result == valid.is_in_range(moment)
 
   time.date(moment).year > 0 and moment.ms() <= time.max_millis
-}
-
-fn check_person(person: Person, is_replaced: Bool) {
-  claim succeeds == valid.is_person(person, is_replaced)
-
-  check_text(person.name)
-  if not is_replaced and not is_address(person.email) { fail Problem.bad_email(person.email) }
 }
 
 // This catches a name, an empty field, a link or a list in an address's place, and leaves the rest

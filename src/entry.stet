@@ -26,10 +26,8 @@ pub type Entry {
   claim valid.is_text(@uid.bytes) and not @uid.bytes.has('\r')
   claim identical(TimeZone.named(@series.time_zone), some(@clocks))
     and @clocks.name == @series.time_zone
-  claim valid.has_valid_fields(@series, @clocks, is_replaced: false)
-    and valid.moves_are_sound(@series)
-  claim valid.cancels_only_starts(@series)
-  claim valid.are_reminders(@series.reminders) and is_longest_first(@reminders, @series.reminders)
+  claim valid.is_sound(@series, @clocks) and valid.needs_no_correction(@series, @clocks)
+  claim is_longest_first(@reminders, @series.reminders)
   claim @span.covers_series(@series, @clocks)
 
 // One VEVENT. It's the whole series, unless it `replaces` one session.

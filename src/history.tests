@@ -198,7 +198,7 @@ fn at_night(plan: Plan) -> Series {
 fn night_of(start: LocalTime) -> LocalTime { at("2027-03-{25 + start.date.day}T02:30") }
 
 // The same series once the rules have changed: day 3 is skipped, and Ann's address is refused.
-fn outdated(series: Series) -> Series {
+fn needing_correction(series: Series) -> Series {
   Series {
     ..series,
     time_zone: "Europe/Berlin",
@@ -227,13 +227,15 @@ test "a change of the rules stops an update only if its result couldn't be writt
 
   today = if step.plan is some(plan) { [at_night(plan)] } else { List<Series>() }
   now = night_of(start_on(step.day)).date.start_of_day() + 12h
-  expected = outdated(update([earlier], today, now)[0])
+  expected = needing_correction(update([earlier], today, now)[0])
 
-  latest = update([outdated(earlier)], today.map(outdated), now) catch bad {
+  latest = update([needing_correction(earlier)], today.map(needing_correction), now) catch bad {
     expect fault_in(expected) == bad
     return
   }
 
   expect latest == [expected] and fault_in(expected) is none
-  if fault_in(outdated(earlier)) is not none { expect expected.revision == earlier.revision + 1 }
+  if fault_in(needing_correction(earlier)) is not none {
+    expect expected.revision == earlier.revision + 1
+  }
 }

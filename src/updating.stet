@@ -18,8 +18,9 @@ pub fn all(earlier: [Series], today: [Series], now: Moment) -> List<Series> {
   claim if succeeds { history.is_update(result, earlier, today, now) }
 
   var zones = Zones()
-  earlier_places = checked_places(earlier, today, edit zones)
-  todays_places = checked_places(today, [], edit zones)
+  todays_ids = Set.of(today.map(series => series.id))
+  earlier_places = check_earlier_list(earlier, todays_ids, edit zones)
+  check_todays_list(today, edit zones)
 
   var updated = List<Series>()
   for done, series in today {
@@ -35,9 +36,9 @@ pub fn all(earlier: [Series], today: [Series], now: Moment) -> List<Series> {
     })
   }
 
-  missing = earlier.filter(series => not todays_places.has(series.id))
+  missing = earlier.filter(series => not todays_ids.has(series.id))
   prove every series in earlier {
-    todays_places.has(series.id) == today.any(other => other.id == series.id)
+    todays_ids.has(series.id) == today.any(other => other.id == series.id)
   }
 
   prove missing == history.missing_from(today, earlier)
@@ -57,34 +58,43 @@ pub fn all(earlier: [Series], today: [Series], now: Moment) -> List<Series> {
   updated + kept
 }
 
-// Refuses a list that writing would refuse, except for what `replacements` will correct. Returns
-// where each id is in it.
-fn checked_places(
-  all_series: [Series],
-  replacements: [Series],
+// Refuses a list that writing would refuse, except for what today's can correct. Returns where each
+// id is in it.
+fn check_earlier_list(
+  earlier: [Series],
+  todays_ids: Set<Text>,
   edit zones: Zones,
 ) -> Map<Text, Int> {
-  claim succeeds == valid.is_earlier_list(all_series, replacements)
+  claim succeeds
+    == (earlier.all_distinct(series => series.id)
+      and every series in earlier { valid.is_earlier_series(series, todays_ids.has(series.id)) })
+
   claim if succeeds {
-    every at, series in all_series { result.get(series.id) == at }
+    every at, series in earlier { result.get(series.id) == at }
   }
 
   claim if succeeds {
-    every id, at in result { 0 <= at < all_series.size and all_series[at].id == id }
+    every id, at in result { 0 <= at < earlier.size and earlier[at].id == id }
   }
 
-  replaced = Set.of(replacements.map(series => series.id))
   var places = Map<Text, Int>()
-  for at, series in all_series {
+  for at, series in earlier {
     invariant every done in 0..at {
-      places.get(all_series[done].id) == done
-        and valid.is_earlier_series(all_series[done], replacements)
+      places.get(earlier[done].id) == done
+        and valid.is_earlier_series(earlier[done], todays_ids.has(earlier[done].id))
     }
 
-    invariant every id, done in places { 0 <= done < at and all_series[done].id == id }
+    invariant every id, done in places { 0 <= done < at and earlier[done].id == id }
 
-    if places.has(series.id) { fail BadSeries { id: series.id, problem: :duplicate_id } }
-    check(series, replaced.has(series.id), edit zones) catch problem {
+    {
+      if places.has(series.id) { fail Problem.duplicate_id }
+      clocks = clocks_of(series, edit zones)
+      if todays_ids.has(series.id) {
+        checks.check_correctable(series, clocks)
+      } else {
+        checks.check_series(series, clocks)
+      }
+    } catch problem {
       fail BadSeries { id: series.id, problem }
     }
 
@@ -94,22 +104,42 @@ fn checked_places(
   places
 }
 
-fn check(series: Series, is_replaced: Bool, edit zones: Zones) {
-  claim succeeds == if is_replaced { valid.is_replaceable(series) } else { valid.is_series(series) }
+// Refuses a list that writing would refuse.
+fn check_todays_list(today: [Series], edit zones: Zones) {
+  claim succeeds == valid.is_list(today)
 
-  clocks = zones.named(series.time_zone) else fail Problem.unknown_time_zone(series.time_zone)
-  if is_replaced {
-    checks.check_replaced(series, clocks)
-  } else {
-    checks.check_series(series, clocks)
+  var ids = Set<Text>()
+  for at, series in today {
+    invariant every done in 0..at { ids.has(today[done].id) and valid.is_series(today[done]) }
+    invariant every id in ids {
+      any done in 0..at { today[done].id == id }
+    }
+
+    invariant today[..at].all_distinct(done => done.id)
+
+    {
+      if ids.has(series.id) { fail Problem.duplicate_id }
+      checks.check_series(series, clocks_of(series, edit zones))
+    } catch problem {
+      fail BadSeries { id: series.id, problem }
+    }
+
+    ids.add(series.id)
   }
+}
+
+fn clocks_of(series: Series, edit zones: Zones) -> TimeZone {
+  claim succeeds == (TimeZone.named(series.time_zone) is not none)
+  claim if succeeds { identical(TimeZone.named(series.time_zone), some(result)) }
+
+  zones.named(series.time_zone) else fail Problem.unknown_time_zone(series.time_zone)
 }
 
 // Returns what becomes of an earlier series. `today` is none if it's missing from today's list.
 fn next_version(earlier: Series, today: Series?, now: Moment, edit zones: Zones) -> Series {
   proved require match today {
     some(series) =>
-      valid.is_replaceable(earlier) and valid.is_series(series) and series.id == earlier.id
+      valid.is_correctable(earlier) and valid.is_series(series) and series.id == earlier.id
     none => valid.is_series(earlier)
   }
 
@@ -145,7 +175,7 @@ fn next_version(earlier: Series, today: Series?, now: Moment, edit zones: Zones)
 // Returns today's series, with an event for each session that had one of its own. An app that has
 // imported such an event may keep it, so a later file has to replace it.
 fn continued(earlier: Series, today: Series) -> Series {
-  proved require valid.is_replaceable(earlier) and valid.is_series(today)
+  proved require valid.is_correctable(earlier) and valid.is_series(today)
   claim if succeeds and history.say_the_same(earlier, result) { valid.is_series(earlier) }
   claim if succeeds {
     result.id == today.id
@@ -255,6 +285,6 @@ fn revised(earlier: Series, take next: Series, now: Moment, edit zones: Zones) -
   next.updated = now
 
   // A kept list that can't be written would stop every later update.
-  check(next, is_replaced: false, edit zones)
+  checks.check_series(next, clocks_of(next, edit zones))
   next
 }

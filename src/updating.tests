@@ -426,23 +426,23 @@ test "whatever else is wrong with an earlier series is refused, though today's c
     == of_pottery(:no_session_to_cancel(sixth))
 
   // Neither a skipped time nor a refused address hides another fault.
-  stale = Series {
+  correctable = Series {
     ..night(),
     starts: [skipped()],
     organizer: Person { email: "<eva@example.org>" },
   }
 
   (earlier, problem): (Series, Problem) = each(
-    (Series { ..stale, cancelled: [sixth] }, :no_session_to_cancel(sixth)),
-    (Series { ..stale, starts: [at("2027-03-28T02:30:00.500")] }, :fraction_of_second),
-    (Series { ..stale, length: 1.5s }, :fraction_of_second),
-    (Series { ..stale, length: -1s }, :negative_length),
-    (Series { ..stale, length: 100_000_000h }, :out_of_range),
-    (Series { ..stale, attendees: [Person { email: "", name: "\0" }] }, :control_character),
-    (Series { ..stale, reminders: [-1s] }, :bad_reminder(-1s)),
-    (Series { ..stale, revision: 2_147_483_647 }, :revision_at_limit),
+    (Series { ..correctable, cancelled: [sixth] }, :no_session_to_cancel(sixth)),
+    (Series { ..correctable, starts: [at("2027-03-28T02:30:00.500")] }, :fraction_of_second),
+    (Series { ..correctable, length: 1.5s }, :fraction_of_second),
+    (Series { ..correctable, length: -1s }, :negative_length),
+    (Series { ..correctable, length: 100_000_000h }, :out_of_range),
+    (Series { ..correctable, attendees: [Person { email: "", name: "\0" }] }, :control_character),
+    (Series { ..correctable, reminders: [-1s] }, :bad_reminder(-1s)),
+    (Series { ..correctable, revision: 2_147_483_647 }, :revision_at_limit),
   )
 
   expect refusal([earlier], [night("03:30")], noon()) == of_night(problem)
-  expect refusal([stale, stale], [night("03:30")], noon()) == of_night(:duplicate_id)
+  expect refusal([correctable, correctable], [night("03:30")], noon()) == of_night(:duplicate_id)
 }

@@ -1,7 +1,7 @@
 // Which input a calendar file can hold faithfully. Only claims use this. It shares nothing with the
 // checks that it describes, apart from looking up a zone and its clocks.
 import zone { LocalTime }
-import ../calendar_file { Move, Person, Series }
+import ../calendar_file { Move, Series }
 import ./history
 import ./time_zone { TimeZone }
 
@@ -15,12 +15,13 @@ pub spec fn is_list(all_series: [Series]) -> Bool {
 
 // An update can start from this list. Only the series that `today` doesn't name have to be valid.
 pub spec fn is_earlier_list(earlier: [Series], today: [Series]) -> Bool {
-  earlier.all_distinct(series => series.id)
-    and every series in earlier { is_earlier_series(series, today) }
+  earlier.all_distinct(series => series.id) and every series in earlier {
+    is_earlier_series(series, today.any(other => other.id == series.id))
+  }
 }
 
-pub spec fn is_earlier_series(series: Series, today: [Series]) -> Bool {
-  if today.any(other => other.id == series.id) { is_replaceable(series) } else { is_series(series) }
+pub spec fn is_earlier_series(series: Series, is_listed_today: Bool) -> Bool {
+  if is_listed_today { is_correctable(series) } else { is_series(series) }
 }
 
 pub spec fn is_domain(domain: Str) -> Bool {
@@ -38,39 +39,57 @@ pub spec fn is_key(text: Str) -> Bool {
 pub spec fn is_series(series: Series) -> Bool {
   opaque
   TimeZone.named(series.time_zone) is some(clocks)
-    and has_valid_fields(series, clocks, is_replaced: false)
-    and moves_are_sound(series)
-    and cancels_only_starts(series)
-    and are_reminders(series.reminders)
+    and is_sound(series, clocks)
+    and needs_no_correction(series, clocks)
 }
 
 // It's valid but for its addresses and any times that the clocks skip, and none of those times is
 // the start of a session that has an event of its own.
-pub spec fn is_replaceable(series: Series) -> Bool {
+pub spec fn is_correctable(series: Series) -> Bool {
   opaque
   TimeZone.named(series.time_zone) is some(clocks)
-    and has_valid_fields(series, clocks, is_replaced: true)
-    and moves_are_sound(series)
-    and cancels_only_starts(series)
-    and are_reminders(series.reminders)
+    and is_sound(series, clocks)
     and every start: LocalTime {
       if history.has_event(series, start) { clocks.instant(start) is not none }
     }
 }
 
-// Here and below, `is_replaced` allows any address, and a time that the clocks skip.
-pub spec fn has_valid_fields(series: Series, clocks: TimeZone, is_replaced: Bool) -> Bool {
+// It has no correctable fault: no time that the clocks skip, and no address that's refused.
+pub spec fn needs_no_correction(series: Series, clocks: TimeZone) -> Bool {
+  opaque
+  (every start in series.starts { clocks.instant(start) is not none })
+    and (every move in series.moves { clocks.instant(move.to) is not none })
+    and (every attendee in series.attendees { is_address(attendee.email) })
+    and if series.organizer is some(organizer) { is_address(organizer.email) } else { true }
+}
+
+// It has no fault of any other kind.
+pub spec fn is_sound(series: Series, clocks: TimeZone) -> Bool {
+  has_valid_fields(series, clocks)
+    and moves_are_sound(series)
+    and cancels_only_starts(series)
+    and are_reminders(series.reminders)
+}
+
+pub spec fn has_valid_fields(series: Series, clocks: TimeZone) -> Bool {
+  opaque
+  has_valid_details(series)
+    and (if series.organizer is some(organizer) { is_text(organizer.name.bytes) } else { true })
+    and (every attendee in series.attendees { is_text(attendee.name.bytes) })
+    and series.starts.size > 0
+    and (every start in series.starts { is_session(start, series.length, clocks) })
+    and every move in series.moves {
+      is_session(move.to, move.length else series.length, clocks) and has_valid_texts(move)
+    }
+}
+
+pub spec fn has_valid_details(series: Series) -> Bool {
   opaque
   is_key(series.id)
     and is_in_range(series.updated)
     and is_text(series.title.bytes)
     and is_text(series.location.bytes)
     and is_text(series.description.bytes)
-    and (if series.organizer is some(organizer) { is_person(organizer, is_replaced) } else { true })
-    and (every attendee in series.attendees { is_person(attendee, is_replaced) })
-    and series.starts.size > 0
-    and (every start in series.starts { is_session(start, series.length, clocks, is_replaced) })
-    and every move in series.moves { is_move(move, series.length, clocks, is_replaced) }
 }
 
 // Each move has a session of its own to replace.
@@ -92,33 +111,15 @@ pub spec fn are_reminders(reminders: [Duration]) -> Bool {
   }
 }
 
-pub spec fn is_move(
-  move: Move,
-  usual_length: Duration,
-  clocks: TimeZone,
-  is_replaced: Bool,
-) -> Bool {
+pub spec fn has_valid_texts(move: Move) -> Bool {
   opaque
-  is_session(move.to, move.length else usual_length, clocks, is_replaced)
-    and is_text((move.title else "").bytes)
-    and is_text((move.location else "").bytes)
+  is_text((move.title else "").bytes) and is_text((move.location else "").bytes)
 }
 
-pub spec fn is_session(
-  start: LocalTime,
-  length: Duration,
-  clocks: TimeZone,
-  is_replaced: Bool,
-) -> Bool {
+pub spec fn is_session(start: LocalTime, length: Duration, clocks: TimeZone) -> Bool {
   opaque
-  begins = if is_replaced {
-    some(clocks.instant_even_if_skipped(start))
-  } else {
-    clocks.instant(start)
-  }
-
-  begins is some(from)
-    and start.date.year > 0
+  from = clocks.instant_even_if_skipped(start)
+  start.date.year > 0
     and start.time.ms == 0
     and length >= 0s
     and length.micros() % 1_000_000 == 0
@@ -129,11 +130,6 @@ pub spec fn is_session(
 // The years 1 to 9999.
 pub spec fn is_in_range(moment: Moment) -> Bool {
   -62_135_596_800 <= moment.seconds() < 253_402_300_800
-}
-
-pub spec fn is_person(person: Person, is_replaced: Bool) -> Bool {
-  opaque
-  is_text(person.name.bytes) and (is_replaced or is_address(person.email))
 }
 
 // It has one @ with something on each side, and none of what surrounds or separates addresses.

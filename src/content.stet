@@ -2,7 +2,8 @@
 import zone { LocalTime }
 import ../calendar_file { Person, Series }
 import ./history
-import ./overrides
+import ./faithful
+import ./overrides { Event }
 import ./valid
 import ./values { with_line_feeds }
 
@@ -27,16 +28,7 @@ pub fn is_same(a: Series, b: Series) -> Bool {
 
 fn as_written(person: Person) -> Person { Person { ..person, name: with_line_feeds(person.name) } }
 
-// What a session's own event says, whether it has that from its move or from its series.
-data OwnEvent {
-  start: LocalTime,
-  length: Duration,
-  title: Text,
-  location: Text,
-  is_cancelled: Bool,
-}
-
-spec fn as_override(found: OwnEvent?) -> history.Override? {
+spec fn as_override(found: Event?) -> history.Override? {
   event = try found
   history.Override {
     start: event.start,
@@ -47,32 +39,29 @@ spec fn as_override(found: OwnEvent?) -> history.Override? {
   }
 }
 
-// The keys are the sessions' original starts.
-fn own_events(series: Series) -> Map<LocalTime, OwnEvent> {
+// Returns the sessions' own events as they're written. The keys are their original starts.
+fn own_events(series: Series) -> Map<LocalTime, Event> {
+  spec originals = faithful.overridden(series)
+
   proved require valid.moves_are_sound(series)
   claim every start: LocalTime {
     as_override(result.get(start)) == history.event_at(series, start)
   }
 
-  cancelled = Set.of(series.cancelled)
-  moves = overrides.of(series)
-  var events = Map<LocalTime, OwnEvent>()
-  for at, move in moves {
+  claim every start, event in result { event.replaces == start }
+
+  var events = Map<LocalTime, Event>()
+  for at, event in overrides.of(series) {
     invariant every start: LocalTime {
       as_override(events.get(start))
-        == if moves[..at].any(done => done.from == start) {
-          history.event_at(series, start)
-        } else {
-          none
-        }
+        == if originals[..at].has(start) { history.event_at(series, start) } else { none }
     }
 
-    events[move.from] = OwnEvent {
-      start: move.to,
-      length: move.length else series.length,
-      title: with_line_feeds(move.title else series.title),
-      location: with_line_feeds(move.location else series.location),
-      is_cancelled: series.is_cancelled or cancelled.has(move.from),
+    original = event.replaces else panic("an override replaces a session")
+    events[original] = Event {
+      ..event,
+      title: with_line_feeds(event.title),
+      location: with_line_feeds(event.location),
     }
   }
 

@@ -1,10 +1,10 @@
 // Lays out the text of a calendar.
 import zone { LocalTime }
 import ../calendar_file { Person, Series }
-import ./entry { Entry, Event, is_in_whole_seconds }
+import ./entry { Entry, is_in_whole_seconds }
 import ./faithful
 import ./lines { Lines }
-import ./overrides
+import ./overrides { Event }
 import ./property { person_value, time_value }
 import ./reader/events { Component, Reading, events_in }
 import ./reader/field { Value }
@@ -38,7 +38,7 @@ pub fn text(entries: [Entry]) -> Text {
 
 pub spec fn are_entries(found: [Component], entries: [Entry]) -> Bool {
   entry = entries.last() else return found.size == 0
-  at = found.size - 1 - faithful.overrides(entry.series).size
+  at = found.size - 1 - faithful.overridden(entry.series).size
   at >= 0
     and are_entries(found[..at], entries[..entries.size - 1])
     and faithful.is_series(found[at..], entry.uid.bytes, entry.series)
@@ -83,7 +83,7 @@ fn write_entry(edit out: Lines, entry: Entry) {
 }
 
 spec fn says(found: Component, entry: Entry, event: Event) -> Bool {
-  faithful.belongs_to(found, event.uid.bytes, entry.series)
+  faithful.belongs_to(found, entry.uid.bytes, entry.series)
     and faithful.has_details(found, event.length, event.title, event.location)
     and found.status == faithful.status(event.is_cancelled)
     and faithful.has_alarms(found, entry.series.reminders, event.title)
@@ -105,7 +105,7 @@ fn write_event(edit out: Lines, entry: Entry, event: Event) {
     and says(found, entry, event)
 
   out.add(property.marker("BEGIN", "VEVENT"))
-  write_identity(edit out, event.uid, entry.series)
+  write_identity(edit out, entry.uid, entry.series)
   write_schedule(edit out, entry, event)
   write_status(edit out, event.is_cancelled)
   write_details(edit out, event, entry.series)
@@ -113,7 +113,7 @@ fn write_event(edit out: Lines, entry: Entry, event: Event) {
   proof has_the_alarms(out.reading().current, entry, event)
   proof if event.replaces is none { shows_the_starts(out.reading().current, entry) }
   spec written = out.reading().current
-  prove faithful.belongs_to(written, event.uid.bytes, entry.series)
+  prove faithful.belongs_to(written, entry.uid.bytes, entry.series)
   prove faithful.has_details(written, event.length, event.title, event.location)
   prove says(written, entry, event)
   out.add(property.marker("END", "VEVENT"))

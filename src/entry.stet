@@ -3,7 +3,7 @@ import zone { LocalTime }
 import ../calendar_file { BadDomain, BadSeries, Problem, Series }
 import ./checks
 import ./faithful
-import ./overrides
+import ./overrides { Event }
 import ./recurrence { Recurrence }
 import ./search
 import ./span { Span }
@@ -30,45 +30,17 @@ pub type Entry {
   claim is_longest_first(@reminders, @series.reminders)
   claim @span.covers_series(@series, @clocks)
 
-// One VEVENT. It's the whole series, unless it `replaces` one session.
-pub data Event {
-  uid: Text,
-  replaces: LocalTime?,
-  start: LocalTime,
-  length: Duration,
-  title: Text,
-  location: Text,
-  is_cancelled: Bool,
-}
-
-pub spec fn Event.is_valid(self) -> Bool {
-  valid.is_text(@uid.bytes)
-    and not @uid.bytes.has('\r')
-    and valid.is_text(@title.bytes)
-    and valid.is_text(@location.bytes)
-    and @length >= 0s
-    and @start.time.ms == 0
-    and (@replaces else @start).time.ms == 0
-}
-
 // Returns the series' own event, and then one for each session that's moved or cancelled.
 pub fn Entry.events(self) -> List<Event> {
-  spec moves = faithful.overrides(@series)
+  spec originals = faithful.overridden(@series)
 
-  claim result.size == 1 + moves.size and every event in result { event.uid == @uid }
+  claim result.size == 1 + originals.size
   claim every event in result { event.is_valid() }
   claim result[0].replaces is none and @recurrence.rule_gives(result[0].start)
   claim result[0].start == @recurrence.first() and result[0].length == @series.length
   claim result[0].title == @series.title and result[0].location == @series.location
   claim result[0].is_cancelled == @series.is_cancelled
-  claim every at, move in moves {
-    result[at + 1].replaces == move.from
-      and result[at + 1].start == move.to
-      and result[at + 1].length == (move.length else @series.length)
-      and result[at + 1].title == (move.title else @series.title)
-      and result[at + 1].location == (move.location else @series.location)
-      and result[at + 1].is_cancelled == (@series.is_cancelled or @series.cancelled.has(move.from))
-  }
+  claim every at, original in originals { result[at + 1].overrides(@series, original) }
 
   // An app would show an override as an extra session if it found nothing for it to replace.
   claim every at, event in result {
@@ -79,36 +51,10 @@ pub fn Entry.events(self) -> List<Event> {
   }
 
   proof is_in_whole_seconds(self)
-  whole = Event {
-    uid: @uid,
-    replaces: none,
-    start: @recurrence.first(),
-    length: @series.length,
-    title: @series.title,
-    location: @series.location,
-    is_cancelled: @series.is_cancelled,
-  }
-
-  cancelled = Set.of(@series.cancelled)
-  sessions = overrides.of(@series).map(move => Event {
-    uid: @uid,
-    replaces: move.from,
-    start: move.to,
-    length: move.length else whole.length,
-    title: move.title else whole.title,
-    location: move.location else whole.location,
-    is_cancelled: whole.is_cancelled or cancelled.has(move.from),
-  })
-
+  whole = Event.of(@series, @recurrence.first())
+  sessions = overrides.of(@series)
   prove whole.is_valid()
-  prove every move in moves {
-    valid.is_text((move.title else "").bytes) and valid.is_text((move.location else "").bytes)
-  }
-
-  prove every move in moves {
-    move.from.time.ms == 0 and move.to.time.ms == 0 and (move.length else @series.length) >= 0s
-  }
-
+  prove every move in @series.moves { valid.has_valid_texts(move) }
   prove every event in sessions { event.is_valid() }
   [whole] + sessions
 }

@@ -1,6 +1,7 @@
 // What the events that an app finds in a file have to say. Only claims use this.
 import zone { LocalTime }
-import ../calendar_file { Move, Series }
+import ../calendar_file { Series }
+import ./history
 import ./property { person_value, time_value }
 import ./reader/events { Component }
 import ./reader/field { Value }
@@ -11,7 +12,7 @@ import ./values
 // Each series has its own event and then one for each override, and there are no other events.
 pub spec fn are_events_of(found: [Component], domain: Str, all_series: [Series]) -> Bool {
   series = all_series.last() else return found.size == 0
-  at = found.size - 1 - overrides(series).size
+  at = found.size - 1 - overridden(series).size
   at >= 0
     and are_events_of(found[..at], domain, all_series[..all_series.size - 1])
     and is_series(found[at..], series.id.bytes + "@" + domain.bytes, series)
@@ -19,34 +20,28 @@ pub spec fn are_events_of(found: [Component], domain: Str, all_series: [Series])
 
 pub spec fn is_series(found: [Component], uid: [u8], series: Series) -> Bool {
   opaque
-  found.size == 1 + overrides(series).size
+  found.size == 1 + overridden(series).size
     and (every event in found { belongs_to(event, uid, series) })
     and is_whole(found[0], series)
-    and every at, move in overrides(series) { is_move(found[1 + at], move, series) }
+    and every at, original in overridden(series) { is_override(found[1 + at], original, series) }
 }
 
-// Each session that's moved or cancelled has one event. If it isn't moved, that's at its own start.
-pub spec fn overrides(series: Series) -> List<Move> {
-  with_events_for(series.moves, series.cancelled)
+// The original starts of the sessions that have an event of their own: those that are moved, and
+// then any others that are cancelled.
+pub spec fn overridden(series: Series) -> List<LocalTime> {
+  with_any_new(series.moves.map(move => move.from), series.cancelled)
 }
 
-pub spec fn with_events_for(moves: [Move], starts: [LocalTime]) -> List<Move> {
-  claim moves.is_prefix_of(result)
-  claim every start in starts { result.any(move => move.from == start) }
-  claim every at in moves.size..result.size {
-    start = result[at].from
-    starts.has(start)
-      and result[at] == Move { from: start, to: start }
-      and every earlier in 0..at { result[earlier].from != start }
+pub spec fn with_any_new(known: [LocalTime], starts: [LocalTime]) -> List<LocalTime> {
+  claim known.is_prefix_of(result)
+  claim every start in starts { result.has(start) }
+  claim every at in known.size..result.size {
+    starts.has(result[at]) and every earlier in 0..at { result[earlier] != result[at] }
   }
 
-  last = starts.last() else return moves
-  before = with_events_for(moves, starts[..starts.size - 1])
-  if before.any(move => move.from == last) {
-    before
-  } else {
-    before + [Move { from: last, to: last }]
-  }
+  last = starts.last() else return known
+  before = with_any_new(known, starts[..starts.size - 1])
+  if before.has(last) { before } else { before + [last] }
 }
 
 // What a series and its overrides all have in common.
@@ -114,12 +109,15 @@ pub spec fn needs_every_exception(event: Component, clocks: TimeZone) -> Bool {
     }
 }
 
-pub spec fn is_move(event: Component, move: Move, series: Series) -> Bool {
+// The event of a session that's moved or cancelled. One that isn't moved is at its original start,
+// with the series' details.
+pub spec fn is_override(event: Component, original: LocalTime, series: Series) -> Bool {
   opaque
-  event.recurrence_id == [time_value(series.time_zone, move.from)]
+  move = history.move_of(series, original)
+  event.recurrence_id == [time_value(series.time_zone, original)]
     and event.dtstart == [time_value(series.time_zone, move.to)]
     and happens_once(event)
-    and event.status == status(series.is_cancelled or series.cancelled.has(move.from))
+    and event.status == status(series.is_cancelled or series.cancelled.has(original))
     and has_details(
       event,
       move.length else series.length,
@@ -179,7 +177,7 @@ pub proof fn cancelled_events_are_silent(found: [Component], domain: Str, all_se
   claim every event in found { event.status == [] or event.alarms == [] }
 
   if all_series.last() is some(series) {
-    at = found.size - 1 - overrides(series).size
+    at = found.size - 1 - overridden(series).size
     cancelled_events_are_silent(found[..at], domain, all_series[..all_series.size - 1])
   }
 }

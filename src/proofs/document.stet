@@ -62,10 +62,10 @@ pub proof fn are_the_series(
 
   claim are_entries(found, entries) == faithful.are_events_of(found, domain, all_series)
 
-  if entries.last() is some(entry) and found.size > faithful.overrides(entry.series).size {
+  if entries.last() is some(entry) and found.size > faithful.overridden(entry.series).size {
     last = entries.size - 1
     are_the_series(
-      found[..found.size - 1 - faithful.overrides(entry.series).size],
+      found[..found.size - 1 - faithful.overridden(entry.series).size],
       entries[..last],
       domain,
       all_series[..last],

@@ -31,7 +31,7 @@ pub fn all(earlier: [Series], today: [Series], now: Moment) -> List<Series> {
     }
 
     updated.push(match earlier_places.get(series.id) {
-      some(at) => next_version(earlier[at], series, now, edit zones)
+      some(at) => next_if_listed(earlier[at], series, now, edit zones)
       none => series
     })
   }
@@ -52,7 +52,7 @@ pub fn all(earlier: [Series], today: [Series], now: Moment) -> List<Series> {
         and history.is_missing(kept[at], missing[at], now)
     }
 
-    kept.push(next_version(series, none, now, edit zones))
+    kept.push(next_if_missing(series, now, edit zones))
   }
 
   updated + kept
@@ -135,39 +135,33 @@ fn clocks_of(series: Series, edit zones: Zones) -> TimeZone {
   zones.named(series.time_zone) else fail Problem.unknown_time_zone(series.time_zone)
 }
 
-// Returns what becomes of an earlier series. `today` is none if it's missing from today's list.
-fn next_version(earlier: Series, today: Series?, now: Moment, edit zones: Zones) -> Series {
-  proved require match today {
-    some(series) =>
-      valid.is_correctable(earlier) and valid.is_series(series) and series.id == earlier.id
-    none => valid.is_series(earlier)
-  }
-
+// Returns what becomes of an earlier series that today's list names.
+fn next_if_listed(earlier: Series, today: Series, now: Moment, edit zones: Zones) -> Series {
+  proved require valid.is_correctable(earlier) and valid.is_series(today) and today.id == earlier.id
   claim if succeeds {
     result.id == earlier.id and valid.is_series(result) and history.follows(earlier, result, now)
   }
 
   claim if succeeds {
-    match today {
-      some(series) => history.has_reminders_of(result, series) and every start: LocalTime {
-        history.takes_place(result, start) == history.takes_place(series, start)
-      }
-      none => history.is_missing(result, earlier, now)
+    history.has_reminders_of(result, today) and every start: LocalTime {
+      history.takes_place(result, start) == history.takes_place(today, start)
     }
   }
 
-  {
-    next = match today {
-      some(series) => continued(earlier, series)
-      none => discontinued(
-        earlier,
-        now,
-        zones.named(earlier.time_zone) else panic("the series has been checked"),
-      )
-    }
+  revised(earlier, continued(earlier, today), now, edit zones) catch problem {
+    fail BadSeries { id: earlier.id, problem }
+  }
+}
 
-    revised(earlier, next, now, edit zones)
-  } catch problem {
+// Returns what becomes of an earlier series that's missing from today's list.
+fn next_if_missing(earlier: Series, now: Moment, edit zones: Zones) -> Series {
+  proved require valid.is_series(earlier)
+  claim if succeeds {
+    result.id == earlier.id and valid.is_series(result) and history.is_missing(result, earlier, now)
+  }
+
+  clocks = zones.named(earlier.time_zone) else panic("the series has been checked")
+  revised(earlier, discontinued(earlier, now, clocks), now, edit zones) catch problem {
     fail BadSeries { id: earlier.id, problem }
   }
 }

@@ -50,8 +50,10 @@ fn own_events(series: Series) -> Map<LocalTime, Event> {
 
   claim every start, event in result { event.replaces == start }
 
+  found = overrides.of(series)
   var events = Map<LocalTime, Event>()
-  for at, event in overrides.of(series) {
+  events.reserve(found.size)
+  for at, event in found {
     invariant every start: LocalTime {
       as_override(events.get(start))
         == if originals[..at].has(start) { history.event_at(series, start) } else { none }

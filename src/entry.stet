@@ -10,6 +10,8 @@ import ./span { Span }
 import ./time_zone { TimeZone }
 import ./valid
 
+part proofs/entry
+
 // A series that has been checked, and is ready to be written.
 pub type Entry {
   pub readonly uid: Text,
@@ -57,14 +59,6 @@ pub fn Entry.events(self) -> List<Event> {
   prove every move in @series.moves { valid.has_valid_texts(move) }
   prove every event in sessions { event.is_valid() }
   [whole] + sessions
-}
-
-pub proof fn is_in_whole_seconds(entry: Entry) {
-  claim entry.recurrence.time.ms == 0 and entry.series.length >= 0s
-  claim every start in entry.series.starts { start.time.ms == 0 }
-  claim every move in entry.series.moves {
-    move.to.time.ms == 0 and (move.length else entry.series.length) >= 0s
-  }
 }
 
 // Returns an entry for each series, in the same order.

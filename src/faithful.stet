@@ -9,6 +9,8 @@ import ./reader/sessions
 import ./time_zone { TimeZone }
 import ./values
 
+part proofs/faithful
+
 // Each series has its own event and then one for each override, and there are no other events.
 pub spec fn are_events_of(found: [Component], domain: Str, all_series: [Series]) -> Bool {
   series = all_series.last() else return found.size == 0
@@ -170,14 +172,4 @@ pub spec fn status(is_cancelled: Bool) -> List<Value> {
 
 pub spec fn unless_empty(text: Str) -> List<Value> {
   if text.size == 0 { [] } else { [:text(values.as_delivered(text.bytes))] }
-}
-
-pub proof fn cancelled_events_are_silent(found: [Component], domain: Str, all_series: [Series]) {
-  require are_events_of(found, domain, all_series)
-  claim every event in found { event.status == [] or event.alarms == [] }
-
-  if all_series.last() is some(series) {
-    at = found.size - 1 - overridden(series).size
-    cancelled_events_are_silent(found[..at], domain, all_series[..all_series.size - 1])
-  }
 }

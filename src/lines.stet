@@ -4,6 +4,8 @@ import ./reader/field { read_field }
 import ./reader/folding { content_lines, is_continuation, is_folded, stored_lines }
 import ./reader/value { is_printable }
 
+part proofs/lines
+
 // The most bytes that a line may have, not counting its CR LF.
 const max_line_size = 75
 
@@ -50,13 +52,6 @@ fn store(edit text: Text, indent: Str, piece: Str) {
   text.add(indent)
   text.add(piece)
   text.add("\r\n")
-}
-
-proof fn stores_one_more(file: [u8], line: [u8]) {
-  require file.parts('\n').last() == some([]), not line.has('\n')
-  claim (file + line + "\n").parts('\n') == stored_lines(file) + [line, []]
-
-  if file.size > 0 { parts_join(file[..file.size - 1], '\n', []) }
 }
 
 // Cuts a line where it has to be folded. Each piece after the first leaves room for the space that

@@ -5,6 +5,8 @@ import ../calendar_file { Move, Series }
 import ./history
 import ./time_zone { TimeZone }
 
+part proofs/valid
+
 pub spec fn is_input(domain: Str, all_series: [Series]) -> Bool {
   is_domain(domain) and is_list(all_series)
 }
@@ -160,9 +162,4 @@ pub spec fn lacks_controls(text: Str) -> Bool {
   }
 
   every code in utf8_chars(text) { code >= 0x20 and not 0x7f <= code <= 0x9f }
-}
-
-proof fn ascii_bytes_are_chars(text: [u8]) {
-  require is_utf8(text)
-  claim every byte in text { byte >= 128 or utf8_chars(text).has(Int(byte)) }
 }

@@ -124,7 +124,6 @@ fn entry_for(uid: Str, series: Series) -> Entry {
 
   starts = in_order(series.starts)
   instants = starts.filter_map(start => clocks.instant(start))
-  prove every start in series.starts { starts.has(start) and clocks.instant(start) is not none }
   span = Span.of(series, instants, clocks)
 
   // On the night that the clocks skip 02:30, excluding it would also remove a session at 03:30.

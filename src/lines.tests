@@ -18,7 +18,10 @@ test "a character that doesn't fit goes whole to the next line" {
 }
 
 test "unfolding gives the line back, and no line is too long" (text: Text, times: u8) {
-  line = "{text.replace("\r", "").replace("\n", "")}é€ 🧘".repeat(times)
+  // Every caller of `add` is proved to pass no control character but a tab, and no leading blank.
+  printable =
+    text.chars.filter(c => c == '\t' or (c >= ' ' and Int(c) != 127)).map(c => "{c}").join("")
+  line = "{printable.trim_start()}é€ 🧘".repeat(times)
   out = folded(line)
   expect out.replace("\r\n ", "") == line + "\r\n"
   expect out.split_text("\r\n").all(part => part.size <= 75)

@@ -1,11 +1,6 @@
 import time { Date }
 import tzdata
-import ./src/helpers { at, day, file, january, lines_of, move, pottery }
-
-fn problem_with(series: Series) -> Problem? {
-  _ = file(series) catch BadSeries(bad) { return bad.problem }
-  none
-}
+import ./src/helpers { at, day, file, file_of, january, lines_of, move, of_pottery, pottery }
 
 test "a whole file" {
   starts = "2027-01-05T18:00 2027-01-12T18:00 2027-01-26T18:00 2027-02-02T18:00 2027-02-06T10:00"
@@ -66,10 +61,7 @@ test "the order of the starts and any repeats make no difference" {
 test "the identifier depends only on the id and the domain" {
   changed = Series { ..pottery("2028-05-01T09:00"), title: "Clay", time_zone: "UTC", revision: 9 }
   expect lines_of(file(changed), "UID") == lines_of(file(pottery()), "UID")
-  expect write("example.com", [pottery(), changed]) fails BadSeries {
-    id: "pottery",
-    problem: :duplicate_id,
-  }
+  expect file_of([pottery(), changed]) fails of_pottery(:duplicate_id)
 
   expect write(each("", "a@b", "a b", "a\nb"), [pottery()]) fails BadDomain {}
 }
@@ -82,18 +74,15 @@ test "the identifier is escaped, on the series and on a moved session" {
 }
 
 test "series in one zone share a definition that covers them all" {
-  text = write("example.com", [pottery(), Series { ..pottery("2027-11-02T18:00"), id: "later" }])
+  text = file_of([pottery(), Series { ..pottery("2027-11-02T18:00"), id: "later" }])
   expect text.count("BEGIN:VTIMEZONE") == 1 and text.count("TZOFFSETTO") == 3
   expect lines_of(text, "UID") == ["UID:pottery@example.com", "UID:later@example.com"]
 }
 
 test "each zone but UTC is defined once, in the order of its first use" {
   zones = ["Europe/London", "UTC", "Etc/UTC", "Europe/Berlin", "Europe/London"]
-  text = write("example.com", List.filled_by(5, n => Series {
-    ..pottery(january),
-    id: "{n}",
-    time_zone: zones[n],
-  }))
+  text =
+    file_of(List.filled_by(5, n => Series { ..pottery(january), id: "{n}", time_zone: zones[n] }))
 
   expect text.lines().filter(line => line.starts_with("TZID:"))
     == ["TZID:Europe/London", "TZID:Etc/UTC", "TZID:Europe/Berlin"]
@@ -112,7 +101,7 @@ test "a zone's definition reaches the end of a session that runs over a change o
 }
 
 test "a calendar with no series is still valid" {
-  expect write("example.com", []).lines().join(" ")
+  expect file_of([]).lines().join(" ")
     == "BEGIN:VCALENDAR VERSION:2.0 PRODID:-//Calendar File Builder//calendar_file//EN "
       + "BEGIN:VTIMEZONE TZID:UTC BEGIN:STANDARD DTSTART:19700101T000000 TZOFFSETFROM:+0000 "
       + "TZOFFSETTO:+0000 TZNAME:UTC END:STANDARD END:VTIMEZONE END:VCALENDAR"
@@ -120,20 +109,23 @@ test "a calendar with no series is still valid" {
 
 test "a failure names the series that's at fault" {
   all_series = [pottery(), Series { ..pottery(""), id: "yoga" }, Series { ..pottery(), id: "judo" }]
-  expect write("example.com", all_series) fails BadSeries { id: "yoga", problem: :no_sessions }
   bad = BadSeries { id: "yoga", problem: :no_sessions }
+  expect file_of(all_series) fails bad
   expect "{bad}" == `series "yoga": it has no sessions`
 }
 
 test "what the file can't hold is refused" {
-  expect problem_with(Series { ..pottery(), id: each("", "a\nb") }) == :bad_id
-  expect problem_with(Series { ..pottery(), time_zone: "Berlin" }) == :unknown_time_zone("Berlin")
-  expect problem_with(pottery("")) == :no_sessions
-  expect problem_with(pottery("2027-03-28T02:30")) == :skipped_time(at("2027-03-28T02:30"))
-  expect problem_with(pottery("2027-01-05T18:00:00.500")) == :fraction_of_second
-  expect problem_with(Series { ..pottery(), length: 1.5s }) == :fraction_of_second
-  expect problem_with(Series { ..pottery(), length: -1s }) == :negative_length
-  expect problem_with(Series { ..pottery(), description: "a\0" }) == :control_character
+  id: Text = each("", "a\nb")
+  expect file(Series { ..pottery(), id }) fails BadSeries { id, problem: :bad_id }
+  expect file(Series { ..pottery(), time_zone: "Berlin" }) fails of_pottery(
+    :unknown_time_zone("Berlin")
+  )
+  expect file(pottery("")) fails of_pottery(:no_sessions)
+  expect file(pottery("2027-03-28T02:30")) fails of_pottery(:skipped_time(at("2027-03-28T02:30")))
+  expect file(pottery("2027-01-05T18:00:00.500")) fails of_pottery(:fraction_of_second)
+  expect file(Series { ..pottery(), length: 1.5s }) fails of_pottery(:fraction_of_second)
+  expect file(Series { ..pottery(), length: -1s }) fails of_pottery(:negative_length)
+  expect file(Series { ..pottery(), description: "a\0" }) fails of_pottery(:control_character)
 }
 
 test "a control character is refused in every text" {
@@ -150,20 +142,22 @@ test "a control character is refused in every text" {
     Series { ..pottery(), moves: [Move { ..moved, location: bad }] },
   )
 
-  expect problem_with(series) == :control_character
+  expect file(series) fails of_pottery(:control_character)
 }
 
 test "times have to be in the years 1 to 9999" {
-  expect problem_with(pottery("0001-01-01T12:00 9999-12-30T12:00 9999-12-31T12:00")) is none
-  expect problem_with(pottery("0001-01-01T00:00")) == :out_of_range
-  expect problem_with(pottery("9999-12-31T23:59")) == :out_of_range
-  expect problem_with(Series {
+  expect file(pottery("0001-01-01T12:00 9999-12-30T12:00 9999-12-31T12:00")) succeeds
+  expect file(pottery("0001-01-01T00:00")) fails of_pottery(:out_of_range)
+  expect file(pottery("9999-12-31T23:59")) fails of_pottery(:out_of_range)
+  expect file(Series {
     ..pottery(),
     length: each(100_000_000h, Duration.from_ms(Int.max_value())),
-  }) == :out_of_range
+  }) fails of_pottery(:out_of_range)
 
-  expect problem_with(Series { ..pottery(), updated: Moment.from_seconds(-63_000_000_000) })
-    == :out_of_range
+  expect file(Series {
+    ..pottery(),
+    updated: Moment.from_seconds(-63_000_000_000),
+  }) fails of_pottery(:out_of_range)
 }
 
 // The claims say nothing of a call that panics, so this takes the search to both ends of its range.
@@ -179,13 +173,12 @@ test "any sessions near the first or last day are accepted" (
   })
 
   time_zone: Text = if is_east { "Europe/Berlin" } else { "America/New_York" }
-  expect problem_with(Series { ..pottery(), starts, time_zone }) is none
+  expect file(Series { ..pottery(), starts, time_zone }) succeeds
 }
 
 test "every zone can be written, from before it had clocks of its own" {
   for time_zone in tzdata.names() {
-    expect problem_with(Series { ..pottery("1800-06-15T12:00 2050-06-15T12:00"), time_zone })
-      is none
+    expect file(Series { ..pottery("1800-06-15T12:00 2050-06-15T12:00"), time_zone }) succeeds
   }
 }
 
@@ -268,18 +261,27 @@ test "a lone session that moves has a rule for the move to refer to" {
     == ["RRULE:FREQ=DAILY;COUNT=1", "RECURRENCE-ID;TZID=Europe/Berlin:20270105T180000"]
 }
 
-fn problem_with_moves(moves: [Move]) -> Problem? { problem_with(Series { ..pottery(), moves }) }
+fn with_moves(moves: [Move]) -> Series { Series { ..pottery(), moves } }
 
 test "a move needs a session of its own, and a time and text that can be written" {
   (first, second, other) = ("2027-01-05T18:00", "2027-01-12T18:00", "2027-01-06T18:00")
-  expect problem_with_moves([move(first, second), move(second, first)]) is none
-  expect problem_with_moves([move(other, first)]) == :no_session_to_move(at(other))
-  expect problem_with_moves([move(first, other), move(first, second)]) == :moved_twice(at(first))
-  expect problem_with_moves([move(first, "2027-03-28T02:00")])
-    == :skipped_time(at("2027-03-28T02:00"))
-  expect problem_with_moves([Move { ..move(first, other), length: -1h }]) == :negative_length
-  expect problem_with_moves([Move { ..move(first, other), title: "\0" }]) == :control_character
-  expect problem_with_moves([Move { ..move(first, other), location: "\0" }]) == :control_character
+  expect file(with_moves([move(first, second), move(second, first)])) succeeds
+  expect file(with_moves([move(other, first)])) fails of_pottery(:no_session_to_move(at(other)))
+  expect file(with_moves([move(first, other), move(first, second)])) fails of_pottery(
+    :moved_twice(at(first))
+  )
+  expect file(with_moves([move(first, "2027-03-28T02:00")])) fails of_pottery(
+    :skipped_time(at("2027-03-28T02:00"))
+  )
+  expect file(with_moves([Move { ..move(first, other), length: -1h }])) fails of_pottery(
+    :negative_length
+  )
+  expect file(with_moves([Move { ..move(first, other), title: "\0" }])) fails of_pottery(
+    :control_character
+  )
+  expect file(with_moves([Move { ..move(first, other), location: "\0" }])) fails of_pottery(
+    :control_character
+  )
 }
 
 test "a cancelled session counts for the pattern, and has one event even if it's moved" {
@@ -314,13 +316,8 @@ test "a lone session that's cancelled, even twice, has one event and a rule for 
 test "only an original start can be cancelled" {
   start = at(each("2027-01-06T18:00", "2027-01-20T19:00"))
   moves = [move("2027-01-19T18:00", "2027-01-20T19:00")]
-  bad = BadSeries { id: "pottery", problem: :no_session_to_cancel(start) }
-  expect file(Series { ..pottery(january), moves, cancelled: [start] }) fails BadSeries {
-    id: "pottery",
-    ..,
-  }
-
-  expect problem_with(Series { ..pottery(january), moves, cancelled: [start] }) == bad.problem
+  bad = of_pottery(:no_session_to_cancel(start))
+  expect file(Series { ..pottery(january), moves, cancelled: [start] }) fails bad
   expect "{bad}" == "series \"pottery\": no session starts at {start}, so it can't be cancelled"
 }
 
@@ -354,7 +351,7 @@ test "an event ends with an alarm for each reminder, once and longest first" {
 
   expected = file(pottery(january)).replace("END:VEVENT", ending)
   expect file(series) == expected
-  expect write("example.com", load(save([series]))) == expected
+  expect file_of(load(save([series]))) == expected
 }
 
 test "alarms come after an event's description and attendees" {
@@ -416,16 +413,15 @@ test "a series that's cancelled as a whole has no alarm" {
 
 test "a reminder is a whole number of seconds from zero to 28 days, even in a cancelled series" {
   series = Series { ..pottery(january), reminders: [0s, 672h], is_cancelled: each(false, true) }
-  expect problem_with(series) is none
+  expect file(series) succeeds
 
   reminder = each(672h + 1s, -1s, 0.5s, 672h + 1us, -1us, Duration.from_ms(Int.max_value()))
   refused = Series { ..series, reminders: [15m, reminder] }
-  expect file(refused) fails BadSeries { id: "pottery", .. }
-  expect problem_with(refused) == :bad_reminder(reminder)
+  expect file(refused) fails of_pottery(:bad_reminder(reminder))
 }
 
 test "a refusal says which reminder is at fault" {
-  bad = BadSeries { id: "pottery", problem: :bad_reminder(-1s) }
+  bad = of_pottery(:bad_reminder(-1s))
   expect "{bad}"
     == `series "pottery": a reminder of -1s isn't a whole number of seconds from zero to 28 days`
 }
@@ -452,10 +448,16 @@ test "the organizer and attendees are on the series and on each moved session" {
 
 test "a person needs an address, and a name that can be written" {
   email: Text = each("", "ann", "@example.org", "ann@", "Ann <ann@example.org>", "a@b\nX:1")
-  expect problem_with(Series { ..pottery(), attendees: [Person { email }] }) == :bad_email(email)
-  expect problem_with(Series { ..pottery(), organizer: Person { email } }) == :bad_email(email)
-  expect problem_with(Series { ..pottery(), attendees: [Person { email: "a@b", name: "\0" }] })
-    == :control_character
+  expect file(Series { ..pottery(), attendees: [Person { email }] }) fails of_pottery(
+    :bad_email(email)
+  )
+  expect file(Series { ..pottery(), organizer: Person { email } }) fails of_pottery(
+    :bad_email(email)
+  )
+  expect file(Series {
+    ..pottery(),
+    attendees: [Person { email: "a@b", name: "\0" }],
+  }) fails of_pottery(:control_character)
 }
 
 test "a pasted address is refused" {
@@ -473,8 +475,7 @@ test "a pasted address is refused" {
     Series { ..pottery(january), organizer: Person { email } },
   )
 
-  expect file(series) fails BadSeries { id: "pottery", .. }
-  expect problem_with(series) == :bad_email(email)
+  expect file(series) fails of_pottery(:bad_email(email))
 }
 
 test "an unusual address is written" {
@@ -499,7 +500,7 @@ test "no text can add a line to the file, or make one too long" (text: Text) {
   }
 
   if text.chars.any(c => (c < ' ' or Int(c) == 127) and c is not '\t' | '\r' | '\n') {
-    expect problem_with(with_text) == :control_character
+    expect file(with_text) fails of_pottery(:control_character)
     return
   }
 
@@ -518,7 +519,7 @@ test "Unicode's other line breaks are escaped in a text or a name, and refused i
   expect lines_of(file(series), "SUMMARY ATTENDEE")
     == [`SUMMARY:Yoga\nLevel 2`, `ATTENDEE;CN="Yoga^nLevel 2":mailto:a@b`]
 
-  expect problem_with(Series { ..pottery(), id: broken }) == :bad_id
+  expect file(Series { ..pottery(), id: broken }) fails BadSeries { id: broken, problem: :bad_id }
   expect write(broken.replace(" ", ""), [pottery()]) fails BadDomain {}
 }
 

@@ -1,6 +1,6 @@
 // What writing and updating refuse in a series, and which fault a refusal names.
 import ../calendar_file { BadDomain, BadSeries, update, write }
-import ./helpers { at, file, january, noon, pottery, skipped }
+import ./helpers { at, file, file_of, january, noon, of_pottery, pottery, skipped }
 
 fn with_six_faults() -> Series {
   Series {
@@ -16,45 +16,36 @@ fn with_six_faults() -> Series {
 test "writing names a series' faults in order, but a bad domain before them" {
   var series = with_six_faults()
   expect write("a b", [series]) fails BadDomain {}
-  expect file(series) fails BadSeries { id: "pottery", problem: :unknown_time_zone("Berlin") }
+  expect file(series) fails of_pottery(:unknown_time_zone("Berlin"))
 
   series.time_zone = "Europe/Berlin"
-  expect file(series) fails BadSeries { id: "pottery", problem: :control_character }
+  expect file(series) fails of_pottery(:control_character)
 
   series.title = "Pottery"
-  expect file(series) fails BadSeries { id: "pottery", problem: :bad_email("ann") }
+  expect file(series) fails of_pottery(:bad_email("ann"))
 
   series.attendees = [Person { email: "ann@example.org" }]
-  expect file(series) fails BadSeries { id: "pottery", problem: :skipped_time(skipped()) }
+  expect file(series) fails of_pottery(:skipped_time(skipped()))
 
   series.starts[1] = at("2027-03-28T03:30")
   sixth = series.cancelled[0]
-  expect file(series) fails BadSeries { id: "pottery", problem: :no_session_to_cancel(sixth) }
+  expect file(series) fails of_pottery(:no_session_to_cancel(sixth))
 
   series.cancelled = []
-  expect file(series) fails BadSeries { id: "pottery", problem: :bad_reminder(-1s) }
+  expect file(series) fails of_pottery(:bad_reminder(-1s))
 }
 
 test "an update names an earlier series' faults in the same order, less the correctable ones" {
   var earlier = with_six_faults()
   today = [pottery(january)]
-  expect update([earlier], today, noon()) fails BadSeries {
-    id: "pottery",
-    problem: :unknown_time_zone("Berlin"),
-  }
+  expect update([earlier], today, noon()) fails of_pottery(:unknown_time_zone("Berlin"))
 
   earlier.time_zone = "Europe/Berlin"
-  expect update([earlier], today, noon()) fails BadSeries {
-    id: "pottery",
-    problem: :control_character,
-  }
+  expect update([earlier], today, noon()) fails of_pottery(:control_character)
 
   earlier.title = "Pottery"
   sixth = earlier.cancelled[0]
-  expect update([earlier], today, noon()) fails BadSeries {
-    id: "pottery",
-    problem: :no_session_to_cancel(sixth),
-  }
+  expect update([earlier], today, noon()) fails of_pottery(:no_session_to_cancel(sixth))
 }
 
 test "a refusal names the first series that's at fault, and the earlier list comes first" {
@@ -65,15 +56,9 @@ test "a refusal names the first series that's at fault, and the earlier list com
     noon(),
   ) fails BadSeries { id: "yoga", problem: :no_sessions }
 
-  expect write("example.com", [pottery(january), empty]) fails BadSeries {
-    id: "pottery",
-    problem: :duplicate_id,
-  }
+  expect file_of([pottery(january), empty]) fails of_pottery(:duplicate_id)
 
-  expect write("example.com", [empty, pottery(january)]) fails BadSeries {
-    id: "pottery",
-    problem: :no_sessions,
-  }
+  expect file_of([empty, pottery(january)]) fails of_pottery(:no_sessions)
 }
 
 // A check that looked for correctable faults in a pass of their own would get one of these wrong.
@@ -92,7 +77,7 @@ test "an address or a skipped time is named in its turn among the people and the
     (Series { ..pottery(""), length: -1s }, :no_sessions),
   )
 
-  expect file(series) fails BadSeries { id: "pottery", problem }
+  expect file(series) fails of_pottery(problem)
 }
 
 test "a refusal prints as a sentence" {
@@ -104,6 +89,6 @@ test "a refusal prints as a sentence" {
     (:time_zone_changed, "its time zone can't change once a session has been moved or cancelled"),
   )
 
-  expect "{BadSeries { id: "pottery", problem }}" == `series "pottery": ` + words
+  expect "{of_pottery(problem)}" == `series "pottery": ` + words
   expect "{BadDomain {}}" == "the domain has to be a name such as example.com"
 }

@@ -1,6 +1,6 @@
 import time { Date, DayNumber }
 import zone { LocalTime }
-import ../calendar_file { Move, Series }
+import ../calendar_file { BadDomain, BadSeries, Move, Problem, Series }
 
 pub fn day(date: Str) -> DayNumber { (Date.parse(date) else panic("not a date")).day_number() }
 
@@ -30,9 +30,17 @@ pub fn pottery(starts: Str = "2027-01-05T18:00 2027-01-12T18:00") -> Series {
   }
 }
 
+// The refusal of a series that `pottery` made.
+pub fn of_pottery(problem: Problem) -> BadSeries { BadSeries { id: "pottery", problem } }
+
 pub fn move(from: Str, to: Str) -> Move { Move { from: at(from), to: at(to) } }
 
-pub fn file(series: Series) -> Text { calendar_file.write("example.com", [series]) }
+// This can only fail with a BadSeries, so a test can compare its failure with one.
+pub fn file_of(all_series: [Series]) -> Text {
+  calendar_file.write("example.com", all_series) catch BadDomain(_) { panic("the domain is valid") }
+}
+
+pub fn file(series: Series) -> Text { file_of([series]) }
 
 // Returns the unfolded lines that begin in any of these ways, after the time zones.
 pub fn lines_of(text: Str, prefixes: Str) -> List<Text> {

@@ -1,7 +1,7 @@
 // Runs drawn timetables through update after update. Each file is compared with a plain model of
 // the rules, and with every earlier file as an app would have imported it.
 import zone { LocalTime }
-import ../calendar_file { BadSeries, Move, Person, Series, update }
+import ../calendar_file { Move, Person, Series, update }
 import ./helpers { at, file, lines_of, pottery }
 
 // There are few days, so that one update often meets what another did. Sessions are at 18:00 UTC.
@@ -209,11 +209,6 @@ fn needing_correction(series: Series) -> Series {
 
 fn pasted(person: Person) -> Person { Person { ..person, email: "<{person.email}>" } }
 
-fn fault_in(series: Series) -> BadSeries? {
-  _ = file(series) catch BadSeries(bad) { return bad }
-  none
-}
-
 test "a change of the rules stops an update only if its result couldn't be written" (
   first: Plan,
   step: Step,
@@ -230,12 +225,11 @@ test "a change of the rules stops an update only if its result couldn't be writt
   expected = needing_correction(update([earlier], today, now)[0])
 
   latest = update([needing_correction(earlier)], today.map(needing_correction), now) catch bad {
-    expect fault_in(expected) == bad
+    expect file(expected) fails bad
     return
   }
 
-  expect latest == [expected] and fault_in(expected) is none
-  if fault_in(needing_correction(earlier)) is not none {
-    expect expected.revision == earlier.revision + 1
-  }
+  expect latest == [expected]
+  expect file(expected) succeeds
+  if file(needing_correction(earlier)) fails { expect expected.revision == earlier.revision + 1 }
 }

@@ -1,5 +1,5 @@
-import ../calendar_file { load, save, update, write }
-import ./helpers { at, file, january, move, pottery }
+import ../calendar_file { load, save, update }
+import ./helpers { at, file, file_of, january, move, pottery }
 
 fn in_full() -> Series {
   Series {
@@ -29,7 +29,7 @@ test "a list that's loaded is written and updated as before" {
   list = [in_full(), Series { ..pottery(), id: "plain" }]
   loaded = load(save(list))
   expect loaded == list
-  expect write("example.com", loaded) == write("example.com", list)
+  expect file_of(loaded) == file_of(list)
 
   now = Moment.from_seconds(1_799_500_000)
   expect update(loaded, [pottery()], now) == update(list, [pottery()], now)
@@ -104,7 +104,7 @@ test "text that isn't a saved list is refused" {
     "null",
     `{"calendar_file_series":null}`,
     `{"calendar_file_series":[{}]}`,
-    write("example.com", [pottery()]),
+    file_of([pottery()]),
     whole + whole,
     whole.replace(`,"is_cancelled":true`, ""),
     whole.replace(`"organizer"`, `"organiser"`),

@@ -1,5 +1,7 @@
-import ../calendar_file { Move, Person, load, save, update, write }
-import ./helpers { at, file, january, lines_of, move, noon, pottery, skipped, utc }
+import ../calendar_file { Move, Person, load, save, update }
+import ./helpers {
+  at, file, file_of, january, lines_of, move, noon, of_pottery, pottery, skipped, utc,
+}
 
 fn new_year() -> Moment { utc("2027-01-01T12:00") }
 
@@ -7,13 +9,6 @@ fn updated(earlier: Series, today: Series) -> Series {
   [series] = update([earlier], [today], new_year()) else panic("one series in, one out")
   series
 }
-
-fn refusal(earlier: [Series], today: [Series], now: Moment) -> BadSeries? {
-  _ = update(earlier, today, now) catch bad { return bad }
-  none
-}
-
-fn of_pottery(problem: Problem) -> BadSeries { BadSeries { id: "pottery", problem } }
 
 fn with_two_moves() -> Series {
   Series {
@@ -142,7 +137,7 @@ test "a series at the last revision can't change" {
   last = Series { ..pottery(january), revision: 2_147_483_647 }
   renamed = Series { ..last, title: "Clay" }
   expect updated(last, pottery(january)) == last
-  expect refusal([last], [renamed], new_year()) == of_pottery(:revision_at_limit)
+  expect update([last], [renamed], new_year()) fails of_pottery(:revision_at_limit)
   expect updated(Series { ..last, revision: 2_147_483_646 }, renamed).revision == last.revision
 }
 
@@ -161,15 +156,15 @@ test "an update refuses what writing refuses, in either list" {
   )
 
   other = each([yoga], [pottery()])
-  expect write("example.com", list) fails BadSeries { id: "pottery", .. }
-  expect refusal(list, other, new_year()) == of_pottery(problem)
-  expect refusal(other, list, new_year()) == of_pottery(problem)
+  expect file_of(list) fails of_pottery(problem)
+  expect update(list, other, new_year()) fails of_pottery(problem)
+  expect update(other, list, new_year()) fails of_pottery(problem)
 }
 
 test "a series can't be given a time of change that can't be written" {
   too_early = utc("0000-12-31T23:59")
-  expect refusal([pottery()], [pottery()], too_early) is none
-  expect refusal([pottery()], [pottery(january)], too_early) == of_pottery(:out_of_range)
+  expect update([pottery()], [pottery()], too_early) succeeds
+  expect update([pottery()], [pottery(january)], too_early) fails of_pottery(:out_of_range)
 }
 
 const times = "SEQUENCE DTSTART RRULE RDATE EXDATE RECURRENCE-ID STATUS"
@@ -228,7 +223,7 @@ test "the time zone can change only if no session has had an event of its own" {
     updated(with_two_moves(), pottery(january)),
   )
 
-  expect refusal([earlier], [in_london], new_year()) == of_pottery(:time_zone_changed)
+  expect update([earlier], [in_london], new_year()) fails of_pottery(:time_zone_changed)
 }
 
 test "another name for the same zone is a change of zone" {
@@ -241,14 +236,14 @@ test "another name for the same zone is a change of zone" {
     [Series { ..kiev, cancelled }],
     [Series { ..kyiv, cancelled }],
     noon(),
-  ) fails BadSeries { id: "pottery", problem: :time_zone_changed }
+  ) fails of_pottery(:time_zone_changed)
 }
 
 test "a dropped session isn't kept with a length that can't be written" {
   last = "9999-12-31T18:00"
   earlier = Series { ..pottery("9999-12-01T18:00 {last}"), cancelled: [at(last)] }
   today = Series { ..pottery("9999-12-01T18:00"), length: 24h }
-  expect refusal([earlier], [today], new_year()) == of_pottery(:out_of_range)
+  expect update([earlier], [today], new_year()) fails of_pottery(:out_of_range)
 }
 
 fn missing(earlier: Series, now: Str) -> Series {
@@ -334,7 +329,7 @@ test "a missing session in the hour that repeats begins the first time round" {
 test "a missing series at the last revision is refused only if it would change" {
   last = Series { ..pottery(), revision: 2_147_483_647 }
   expect missing(last, "2027-02-01T00:00") == last
-  expect refusal([last], [], new_year()) == of_pottery(:revision_at_limit)
+  expect update([last], [], new_year()) fails of_pottery(:revision_at_limit)
 }
 
 fn night(last: Str = "02:30") -> Series {
@@ -355,8 +350,8 @@ test "a saved address that's refused stops an update only if today's list doesn'
   expect latest == Series { ..attended_by("ann@example.org"), revision: 4, updated: noon() }
   expect lines_of(file(latest), "ATTENDEE") == ["ATTENDEE:mailto:ann@example.org"]
 
-  expect refusal(earlier, [], noon()) == of_pottery(:bad_email(email))
-  expect refusal(earlier, earlier, noon()) == of_pottery(:bad_email(email))
+  expect update(earlier, [], noon()) fails of_pottery(:bad_email(email))
+  expect update(earlier, earlier, noon()) fails of_pottery(:bad_email(email))
 }
 
 test "today's list can correct a start that the clocks skip" {
@@ -373,7 +368,7 @@ test "today's list can undo a move to a time that the clocks skip" {
 
 test "a missing series with a skipped time is refused until one update corrects it" {
   earlier = [Series { ..night(), revision: 3, is_cancelled: each(false, true) }]
-  expect refusal(earlier, [pottery(january)], noon()) == of_night(:skipped_time(skipped()))
+  expect update(earlier, [pottery(january)], noon()) fails of_night(:skipped_time(skipped()))
 
   // This is the README's way out.
   corrected = update(earlier, [pottery(january), night("03:30")], noon())
@@ -390,10 +385,7 @@ test "a missing series with a refused address is refused until one update correc
     organizer: Person { email: "<eva@example.org>" },
   }
 
-  expect update([earlier], [], noon()) fails BadSeries {
-    id: "pottery",
-    problem: :bad_email("<eva@example.org>"),
-  }
+  expect update([earlier], [], noon()) fails of_pottery(:bad_email("<eva@example.org>"))
 
   // This is the README's way out.
   today = Series { ..pottery(january), organizer: Person { email: "eva@example.org" } }
@@ -412,7 +404,7 @@ test "a skipped start is refused until its own event is taken out of the earlier
 
   // With the second of these, the cancelled session would have come back unchanged.
   today = each(night("03:30"), Series { ..night(), starts: night().starts[..2] })
-  expect refusal([earlier], [today], noon()) == of_night(:skipped_time(skipped()))
+  expect update([earlier], [today], noon()) fails of_night(:skipped_time(skipped()))
 
   // This is the README's way out.
   earlier.cancelled.retain(start => start != skipped())
@@ -422,8 +414,11 @@ test "a skipped start is refused until its own event is taken out of the earlier
 
 test "whatever else is wrong with an earlier series is refused, though today's corrects it" {
   sixth = at("2027-01-06T18:00")
-  expect refusal([Series { ..pottery(january), cancelled: [sixth] }], [pottery(january)], noon())
-    == of_pottery(:no_session_to_cancel(sixth))
+  expect update(
+    [Series { ..pottery(january), cancelled: [sixth] }],
+    [pottery(january)],
+    noon(),
+  ) fails of_pottery(:no_session_to_cancel(sixth))
 
   // Neither a skipped time nor a refused address hides another fault.
   correctable = Series {
@@ -443,6 +438,6 @@ test "whatever else is wrong with an earlier series is refused, though today's c
     (Series { ..correctable, revision: 2_147_483_647 }, :revision_at_limit),
   )
 
-  expect refusal([earlier], [night("03:30")], noon()) == of_night(problem)
-  expect refusal([correctable, correctable], [night("03:30")], noon()) == of_night(:duplicate_id)
+  expect update([earlier], [night("03:30")], noon()) fails of_night(problem)
+  expect update([correctable, correctable], [night("03:30")], noon()) fails of_night(:duplicate_id)
 }

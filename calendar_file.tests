@@ -1,6 +1,8 @@
 import time { Date }
 import tzdata
-import ./src/helpers { at, day, file, file_of, january, lines_of, move, of_pottery, pottery }
+import ./src/helpers {
+  at, day, events_of, file, file_of, january, lines_of, move, of_pottery, pottery,
+}
 
 test "a whole file" {
   starts = "2027-01-05T18:00 2027-01-12T18:00 2027-01-26T18:00 2027-02-02T18:00 2027-02-06T10:00"
@@ -380,10 +382,7 @@ fn with_titled_moves() -> Series {
 
 // Returns what each event has from its first alarm to its end.
 fn alarms_by_event(series: Series) -> List<Text> {
-  file(series).split_text("BEGIN:VEVENT").list()[1..].map(part => {
-    event = part.cut_text("END:VEVENT").0
-    "{event[event.find_bytes("BEGIN:VALARM") else event.size..]}"
-  })
+  events_of(series).map(event => "{event[event.find_bytes("BEGIN:VALARM") else event.size..]}")
 }
 
 test "a moved session has the alarm too, with its own title or a stand-in" {
@@ -523,22 +522,36 @@ test "Unicode's other line breaks are escaped in a text or a name, and refused i
   expect write(broken.replace(" ", ""), [pottery()]) fails BadDomain {}
 }
 
-// Returns a file with this text in one of the fields that a caller fills in.
-fn file_with(text: Str, field: Int) -> Text {
+// Each place where a caller's text can go.
+type Place =
+  | domain
+  | id
+  | title
+  | location
+  | description
+  | move_title
+  | move_location
+  | organizer_name
+  | organizer_email
+  | attendee_name
+  | attendee_email
+  | title_in_alarm
+
+fn file_with(text: Str, place: Place) -> Text {
   moved = move("2027-01-12T18:00", "2027-01-14T19:00")
-  series = match field {
-    0 => return write(text, [pottery()])
-    1 => Series { ..pottery(), id: text }
-    2 => Series { ..pottery(), title: text }
-    3 => Series { ..pottery(), location: text }
-    4 => Series { ..pottery(), description: text }
-    5 => Series { ..pottery(), moves: [Move { ..moved, title: text }] }
-    6 => Series { ..pottery(), moves: [Move { ..moved, location: text }] }
-    7 => Series { ..pottery(), organizer: Person { email: "a@b", name: text } }
-    8 => Series { ..pottery(), organizer: Person { email: "{text}@{text}" } }
-    9 => Series { ..pottery(), attendees: [Person { email: "a@b", name: text }] }
-    10 => Series { ..pottery(), attendees: [Person { email: "{text}@{text}" }] }
-    else => Series { ..pottery(), title: text, reminders: [15m] }
+  series = match place {
+    :domain => return write(text, [pottery()])
+    :id => Series { ..pottery(), id: text }
+    :title => Series { ..pottery(), title: text }
+    :location => Series { ..pottery(), location: text }
+    :description => Series { ..pottery(), description: text }
+    :move_title => Series { ..pottery(), moves: [Move { ..moved, title: text }] }
+    :move_location => Series { ..pottery(), moves: [Move { ..moved, location: text }] }
+    :organizer_name => Series { ..pottery(), organizer: Person { email: "a@b", name: text } }
+    :organizer_email => Series { ..pottery(), organizer: Person { email: "{text}@{text}" } }
+    :attendee_name => Series { ..pottery(), attendees: [Person { email: "a@b", name: text }] }
+    :attendee_email => Series { ..pottery(), attendees: [Person { email: "{text}@{text}" }] }
+    :title_in_alarm => Series { ..pottery(), title: text, reminders: [15m] }
   }
 
   file(series)
@@ -556,11 +569,11 @@ const spaces_and_controls: List<Char> = List
   .filter(c => c.is_space() or c.is_unsafe_to_print())
 
 test "no space or control character in any field adds a line, wherever a reader ends its lines" {
-  field = each(0..=11)
-  usual = line_breaks_in(file_with("ab", field))
+  place = each(Place.all)
+  usual = line_breaks_in(file_with("ab", place))
   for c in spaces_and_controls {
     // The claims on `write` say which of these it may refuse.
-    written = file_with("a{c}b", field) catch _ { continue }
+    written = file_with("a{c}b", place) catch _ { continue }
     expect line_breaks_in(written.replace("\r\n ", "")) == usual
   }
 }

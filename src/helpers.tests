@@ -1,6 +1,7 @@
 import time { Date, DayNumber }
 import zone { LocalTime }
-import ../calendar_file { BadDomain, BadSeries, Move, Problem, Series }
+import ../calendar_file { BadDomain, BadSeries, Move, Person, Problem, Series }
+import ./time_zone { TimeZone }
 
 pub fn day(date: Str) -> DayNumber { (Date.parse(date) else panic("not a date")).day_number() }
 
@@ -10,6 +11,8 @@ pub fn utc(text: Str) -> Moment {
   local = at(text)
   local.date.at(local.time)
 }
+
+pub fn zone_named(name: Str) -> TimeZone { TimeZone.named(name) else panic("no such zone") }
 
 // Noon in Berlin, between the third and fourth sessions of `january`.
 pub fn noon() -> Moment { utc("2027-01-20T11:00") }
@@ -35,12 +38,38 @@ pub fn of_pottery(problem: Problem) -> BadSeries { BadSeries { id: "pottery", pr
 
 pub fn move(from: Str, to: Str) -> Move { Move { from: at(from), to: at(to) } }
 
+// It has every kind of detail, and each text has a line break.
+pub fn in_full() -> Series {
+  Series {
+    ..pottery(january),
+    title: "Pottery\nI",
+    location: "Mill\nLane",
+    description: "Bring\nclay",
+    organizer: Person { email: "mill@example.com", name: "The\nMill" },
+    attendees: [
+      Person { email: "ann@example.org", name: "Ann\nLee" },
+      Person { email: "bo@example.org" },
+    ],
+    moves: [move("2027-01-12T18:00", "2027-01-13T18:00")],
+    cancelled: [at("2027-01-19T18:00"), at("2027-01-26T18:00")],
+    reminders: [15m, 24h],
+  }
+}
+
 // This can only fail with a BadSeries, so a test can compare its failure with one.
 pub fn file_of(all_series: [Series]) -> Text {
   calendar_file.write("example.com", all_series) catch BadDomain(_) { panic("the domain is valid") }
 }
 
 pub fn file(series: Series) -> Text { file_of([series]) }
+
+// Cuts a series' file into its events. Each runs from its BEGIN up to its END.
+pub fn events_of(series: Series) -> List<Text> {
+  file(series)
+    .split_text("BEGIN:VEVENT")
+    .list()[1..]
+    .map(part => "BEGIN:VEVENT{part.cut_text("END:VEVENT").0}")
+}
 
 // Returns the unfolded lines that begin in any of these ways, after the time zones.
 pub fn lines_of(text: Str, prefixes: Str) -> List<Text> {

@@ -2,7 +2,7 @@
 // the rules, and with every earlier file as an app would have imported it.
 import zone { LocalTime }
 import ../calendar_file { Move, Person, Series, update }
-import ./helpers { at, file, lines_of, pottery }
+import ./helpers { at, events_of, file, lines_of, pottery }
 
 // There are few days, so that one update often meets what another did. Sessions are at 18:00 UTC.
 type Day = Int where 1 <= it <= 5
@@ -98,10 +98,9 @@ fn with_events(take plan: Plan) -> Plan {
 data Imported { revision: Int, says: List<Text> }
 
 // An app knows an event by its UID and RECURRENCE-ID.
-fn events_of(series: Series) -> Map<Text, Imported> {
+fn imported_from(series: Series) -> Map<Text, Imported> {
   var events = Map<Text, Imported>()
-  for part in file(series).split_text("BEGIN:VEVENT").list()[1..] {
-    event = "BEGIN:VEVENT{part.cut_text("END:VEVENT").0}"
+  for event in events_of(series) {
     sequence = lines_of(event, "SEQUENCE")[0].trim_prefix("SEQUENCE:").to_int()
     events[lines_of(event, "UID RECURRENCE-ID").join(" ")] = Imported {
       revision: sequence else panic("a revision is a number"),
@@ -115,7 +114,7 @@ fn events_of(series: Series) -> Map<Text, Imported> {
 }
 
 fn content_of(series: Series) -> Map<Text, List<Text>> {
-  Map.of(events_of(series).entry_list(), entry => (entry.key, entry.value.says))
+  Map.of(imported_from(series).entry_list(), entry => (entry.key, entry.value.says))
 }
 
 fn uncancelled(series: Series) -> Set<LocalTime> {
@@ -133,7 +132,7 @@ test "each update agrees with the model, and its file replaces any earlier one" 
   steps: Steps,
 ) {
   var model = with_events(with_a_session(first)), earlier = series_of(with_a_session(first))
-  var imports: List<Map<Text, Imported>> = [events_of(earlier)]
+  var imports: List<Map<Text, Imported>> = [imported_from(earlier)]
   for drawn in steps {
     step = Step { ..drawn, plan: drawn.plan.map(plan => with_a_session(plan)) }
     now = start_on(step.day).date.at(start_on(step.day).time)
@@ -143,7 +142,7 @@ test "each update agrees with the model, and its file replaces any earlier one" 
     expect content_of(latest) == content_of(series_of(model))
 
     // Whichever files an app has imported, each event that it holds is replaced or is still right.
-    events = events_of(latest)
+    events = imported_from(latest)
     for imported in imports {
       for key, held in imported {
         expect events.get(key) is some(event) and (event.revision > held.revision or event == held)

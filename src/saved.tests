@@ -1,13 +1,12 @@
 import ../calendar_file { load, save, update }
-import ./helpers { at, file, file_of, january, move, pottery }
+import ./helpers { at, file, file_of, in_full, january, move, pottery }
 
-fn in_full() -> Series {
+// No field has its default, even in the first move, and the title needs JSON's escapes.
+fn with_no_defaults() -> Series {
   Series {
-    ..pottery(january),
+    ..in_full(),
     title: "\"Pottery\"\n🏺",
     revision: 3,
-    location: "Mill",
-    description: "Bring clay",
     moves: [
       Move {
         ..move("2027-01-12T18:00", "2027-01-13T19:00"),
@@ -17,16 +16,13 @@ fn in_full() -> Series {
       },
       move("2027-01-19T18:00", "2027-01-20T19:00"),
     ],
-    organizer: Person { email: "mill@example.com", name: "The Mill" },
-    attendees: [Person { email: "ann@example.org", name: "Ann" }],
-    cancelled: [at("2027-01-05T18:00")],
     is_cancelled: true,
     reminders: [15m, 24h, 15m],
   }
 }
 
 test "a list that's loaded is written and updated as before" {
-  list = [in_full(), Series { ..pottery(), id: "plain" }]
+  list = [with_no_defaults(), Series { ..pottery(), id: "plain" }]
   loaded = load(save(list))
   expect loaded == list
   expect file_of(loaded) == file_of(list)
@@ -90,14 +86,14 @@ test "the longest lengths and the furthest times load as they were saved" {
 }
 
 test "text that's cut short anywhere is refused" {
-  whole = save(each([in_full(), pottery()], List<Series>()))
+  whole = save(each([with_no_defaults(), pottery()], List<Series>()))
   for size in 0..whole.size {
     expect load(whole.first_bytes(size)) fails BadSavedList { .. }
   }
 }
 
 test "text that isn't a saved list is refused" {
-  whole = save([in_full()])
+  whole = save([with_no_defaults()])
   other: Text = each(
     "[]",
     "\{}",

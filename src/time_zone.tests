@@ -1,20 +1,16 @@
-import ./helpers { at }
-
-fn named(name: Str) -> TimeZone { TimeZone.named(name) else panic("no such zone") }
-
-fn moment(text: Str) -> Moment { time.parse(text) else panic("not a timestamp") }
+import ./helpers { at, utc, zone_named }
 
 // Returns a VTIMEZONE's lines, joined by spaces.
 fn definition(name: Str, from: Str, to: Str) -> Text {
   var out = Lines()
-  named(name).write(edit out, moment(from), moment(to))
+  zone_named(name).write(edit out, utc(from), utc(to))
   out.text.lines().join(" ")
 }
 
 test "a skipped time has no instant, and a repeated one means the first" {
-  berlin = named("Europe/Berlin")
+  berlin = zone_named("Europe/Berlin")
   expect berlin.instant(at("2027-03-28T02:30")) is none
-  expect berlin.instant(at("2027-10-31T02:30")) == moment("2027-10-31T00:30:00Z")
+  expect berlin.instant(at("2027-10-31T02:30")) == utc("2027-10-31T00:30")
 }
 
 test "a zone needs a name from the tz database" {
@@ -22,7 +18,7 @@ test "a zone needs a name from the tz database" {
 }
 
 test "a definition has the change before its span, and each one in it" {
-  expect definition("Europe/Berlin", "2027-01-05T00:00:00Z", "2027-03-28T01:00:00Z")
+  expect definition("Europe/Berlin", "2027-01-05T00:00", "2027-03-28T01:00")
     == "BEGIN:VTIMEZONE TZID:Europe/Berlin BEGIN:STANDARD DTSTART:20261025T030000 "
       + "TZOFFSETFROM:+0200 TZOFFSETTO:+0100 TZNAME:CET END:STANDARD "
       + "BEGIN:DAYLIGHT DTSTART:20270328T020000 "
@@ -30,7 +26,7 @@ test "a definition has the change before its span, and each one in it" {
 }
 
 test "a zone whose clocks never changed still has an observance" {
-  expect definition("Etc/GMT+5", "2027-01-05T12:00:00Z", "2028-01-01T00:00:00Z")
+  expect definition("Etc/GMT+5", "2027-01-05T12:00", "2028-01-01T00:00")
     == "BEGIN:VTIMEZONE TZID:Etc/GMT+5 BEGIN:STANDARD DTSTART:20270105T070000 "
       + "TZOFFSETFROM:-0500 TZOFFSETTO:-0500 TZNAME:-05 END:STANDARD END:VTIMEZONE"
 }
@@ -40,9 +36,9 @@ test "a zone whose clocks never changed still has an observance" {
 test "no zone's clocks go back to a time that they skipped" {
   set_time_limit(120s)
   for name in tzdata.names() {
-    clocks = named(name).clocks
-    var change = moment("0001-01-01T00:00:00Z"), unbroken_from = change, latest = change
-    while clocks.next_change(change) is some(next) and next < moment("2100-01-01T00:00:00Z") {
+    clocks = zone_named(name).clocks
+    var change = utc("0001-01-01T00:00"), unbroken_from = change, latest = change
+    while clocks.next_change(change) is some(next) and next < utc("2100-01-01T00:00") {
       change = next
       latest = max(latest, change + Duration.from_seconds(clocks.offset_at(change - 1s).seconds))
       resumes = change + Duration.from_seconds(clocks.offset_at(change).seconds)

@@ -1,6 +1,6 @@
 import ../calendar_file { Move, Person, load, save, update }
 import ./helpers {
-  at, file, file_of, january, lines_of, move, noon, of_pottery, pottery, skipped, utc,
+  at, file, file_of, in_full, january, lines_of, move, noon, of_pottery, pottery, skipped, utc,
 }
 
 fn new_year() -> Moment { utc("2027-01-01T12:00") }
@@ -36,24 +36,6 @@ test "a series keeps its bytes in any order, and a change raises the revision of
   stamps: List<Text> = ["DTSTAMP:20270101T120000Z", "SEQUENCE:4"]
   expect lines_of(file(updated(earlier, Series { ..today, title: "Pottery II" })), "DTSTAMP SEQ")
     == stamps + stamps + stamps
-}
-
-// Every field is filled in, and each text has a line break.
-fn in_full() -> Series {
-  Series {
-    ..pottery(january),
-    title: "Pottery\nI",
-    location: "Mill\nLane",
-    description: "Bring\nclay",
-    organizer: Person { email: "mill@example.com", name: "The\nMill" },
-    attendees: [
-      Person { email: "ann@example.org", name: "Ann\nLee" },
-      Person { email: "bo@example.org" },
-    ],
-    moves: [move("2027-01-12T18:00", "2027-01-13T18:00")],
-    cancelled: [at("2027-01-19T18:00"), at("2027-01-26T18:00")],
-    reminders: [15m, 24h],
-  }
 }
 
 test "another way to say the same isn't a change" {

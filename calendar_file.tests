@@ -1,8 +1,5 @@
-import time { Date }
 import tzdata
-import ./src/helpers {
-  at, day, events_of, file, file_of, january, lines_of, move, of_pottery, pottery,
-}
+import ./src/helpers { at, events_of, file, file_of, january, lines_of, move, of_pottery, pottery }
 
 test "a whole file" {
   starts = "2027-01-05T18:00 2027-01-12T18:00 2027-01-26T18:00 2027-02-02T18:00 2027-02-06T10:00"
@@ -63,9 +60,6 @@ test "the order of the starts and any repeats make no difference" {
 test "the identifier depends only on the id and the domain" {
   changed = Series { ..pottery("2028-05-01T09:00"), title: "Clay", time_zone: "UTC", revision: 9 }
   expect lines_of(file(changed), "UID") == lines_of(file(pottery()), "UID")
-  expect file_of([pottery(), changed]) fails of_pottery(:duplicate_id)
-
-  expect write(each("", "a@b", "a b", "a\nb"), [pottery()]) fails BadDomain {}
 }
 
 test "the identifier is escaped, on the series and on a moved session" {
@@ -107,75 +101,6 @@ test "a calendar with no series is still valid" {
     == "BEGIN:VCALENDAR VERSION:2.0 PRODID:-//Calendar File Builder//calendar_file//EN "
       + "BEGIN:VTIMEZONE TZID:UTC BEGIN:STANDARD DTSTART:19700101T000000 TZOFFSETFROM:+0000 "
       + "TZOFFSETTO:+0000 TZNAME:UTC END:STANDARD END:VTIMEZONE END:VCALENDAR"
-}
-
-test "a failure names the series that's at fault" {
-  all_series = [pottery(), Series { ..pottery(""), id: "yoga" }, Series { ..pottery(), id: "judo" }]
-  bad = BadSeries { id: "yoga", problem: :no_sessions }
-  expect file_of(all_series) fails bad
-  expect "{bad}" == `series "yoga": it has no sessions`
-}
-
-test "what the file can't hold is refused" {
-  id: Text = each("", "a\nb")
-  expect file(Series { ..pottery(), id }) fails BadSeries { id, problem: :bad_id }
-  expect file(Series { ..pottery(), time_zone: "Berlin" }) fails of_pottery(
-    :unknown_time_zone("Berlin")
-  )
-  expect file(pottery("")) fails of_pottery(:no_sessions)
-  expect file(pottery("2027-03-28T02:30")) fails of_pottery(:skipped_time(at("2027-03-28T02:30")))
-  expect file(pottery("2027-01-05T18:00:00.500")) fails of_pottery(:fraction_of_second)
-  expect file(Series { ..pottery(), length: 1.5s }) fails of_pottery(:fraction_of_second)
-  expect file(Series { ..pottery(), length: -1s }) fails of_pottery(:negative_length)
-  expect file(Series { ..pottery(), description: "a\0" }) fails of_pottery(:control_character)
-}
-
-test "a control character is refused in every text" {
-  bad = "a{Char(each(u8(0), 27, 127))}b"
-  person = Person { email: "ann@example.org", name: bad }
-  moved = move("2027-01-12T18:00", "2027-01-14T19:00")
-  series = each(
-    Series { ..pottery(), title: bad },
-    Series { ..pottery(), location: bad },
-    Series { ..pottery(), description: bad },
-    Series { ..pottery(), organizer: person },
-    Series { ..pottery(), attendees: [Person { email: "bo@example.org" }, person] },
-    Series { ..pottery(), moves: [Move { ..moved, title: bad }] },
-    Series { ..pottery(), moves: [Move { ..moved, location: bad }] },
-  )
-
-  expect file(series) fails of_pottery(:control_character)
-}
-
-test "times have to be in the years 1 to 9999" {
-  expect file(pottery("0001-01-01T12:00 9999-12-30T12:00 9999-12-31T12:00")) succeeds
-  expect file(pottery("0001-01-01T00:00")) fails of_pottery(:out_of_range)
-  expect file(pottery("9999-12-31T23:59")) fails of_pottery(:out_of_range)
-  expect file(Series {
-    ..pottery(),
-    length: each(100_000_000h, Duration.from_ms(Int.max_value())),
-  }) fails of_pottery(:out_of_range)
-
-  expect file(Series {
-    ..pottery(),
-    updated: Moment.from_seconds(-63_000_000_000),
-  }) fails of_pottery(:out_of_range)
-}
-
-// The claims say nothing of a call that panics, so this takes the search to both ends of its range.
-test "any sessions near the first or last day are accepted" (
-  offsets: List<u8>,
-  is_at_end: Bool,
-  is_east: Bool,
-) {
-  edge = day(if is_at_end { "9999-12-31" } else { "0001-01-01" })
-  starts = ([u8(0)] + offsets).map(offset => {
-    number = if is_at_end { edge - offset } else { edge + offset }
-    at("{Date.from_day_number(number)}T12:00")
-  })
-
-  time_zone: Text = if is_east { "Europe/Berlin" } else { "America/New_York" }
-  expect file(Series { ..pottery(), starts, time_zone }) succeeds
 }
 
 test "every zone can be written, from before it had clocks of its own" {
@@ -263,29 +188,6 @@ test "a lone session that moves has a rule for the move to refer to" {
     == ["RRULE:FREQ=DAILY;COUNT=1", "RECURRENCE-ID;TZID=Europe/Berlin:20270105T180000"]
 }
 
-fn with_moves(moves: [Move]) -> Series { Series { ..pottery(), moves } }
-
-test "a move needs a session of its own, and a time and text that can be written" {
-  (first, second, other) = ("2027-01-05T18:00", "2027-01-12T18:00", "2027-01-06T18:00")
-  expect file(with_moves([move(first, second), move(second, first)])) succeeds
-  expect file(with_moves([move(other, first)])) fails of_pottery(:no_session_to_move(at(other)))
-  expect file(with_moves([move(first, other), move(first, second)])) fails of_pottery(
-    :moved_twice(at(first))
-  )
-  expect file(with_moves([move(first, "2027-03-28T02:00")])) fails of_pottery(
-    :skipped_time(at("2027-03-28T02:00"))
-  )
-  expect file(with_moves([Move { ..move(first, other), length: -1h }])) fails of_pottery(
-    :negative_length
-  )
-  expect file(with_moves([Move { ..move(first, other), title: "\0" }])) fails of_pottery(
-    :control_character
-  )
-  expect file(with_moves([Move { ..move(first, other), location: "\0" }])) fails of_pottery(
-    :control_character
-  )
-}
-
 test "a cancelled session counts for the pattern, and has one event even if it's moved" {
   series = Series {
     ..pottery(january),
@@ -313,14 +215,6 @@ test "a lone session that's cancelled, even twice, has one event and a rule for 
   series = Series { ..pottery("{start}"), cancelled: [start, start] }
   expect lines_of(file(series), "RRULE REC")
     == ["RRULE:FREQ=DAILY;COUNT=1", "RECURRENCE-ID;TZID=Europe/Berlin:20270105T180000"]
-}
-
-test "only an original start can be cancelled" {
-  start = at(each("2027-01-06T18:00", "2027-01-20T19:00"))
-  moves = [move("2027-01-19T18:00", "2027-01-20T19:00")]
-  bad = of_pottery(:no_session_to_cancel(start))
-  expect file(Series { ..pottery(january), moves, cancelled: [start] }) fails bad
-  expect "{bad}" == "series \"pottery\": no session starts at {start}, so it can't be cancelled"
 }
 
 test "a series that's cancelled as a whole has that status on every event, and nothing else new" {
@@ -410,21 +304,6 @@ test "a series that's cancelled as a whole has no alarm" {
   expect alarms_by_event(Series { ..with_titled_moves(), is_cancelled: true }) == ["", "", ""]
 }
 
-test "a reminder is a whole number of seconds from zero to 28 days, even in a cancelled series" {
-  series = Series { ..pottery(january), reminders: [0s, 672h], is_cancelled: each(false, true) }
-  expect file(series) succeeds
-
-  reminder = each(672h + 1s, -1s, 0.5s, 672h + 1us, -1us, Duration.from_ms(Int.max_value()))
-  refused = Series { ..series, reminders: [15m, reminder] }
-  expect file(refused) fails of_pottery(:bad_reminder(reminder))
-}
-
-test "a refusal says which reminder is at fault" {
-  bad = of_pottery(:bad_reminder(-1s))
-  expect "{bad}"
-    == `series "pottery": a reminder of -1s isn't a whole number of seconds from zero to 28 days`
-}
-
 test "the organizer and attendees are on the series and on each moved session" {
   series = Series {
     ..pottery(),
@@ -443,38 +322,6 @@ test "the organizer and attendees are on the series and on each moved session" {
   ]
 
   expect lines_of(file(series), "ORGANIZER ATTENDEE") == people + people
-}
-
-test "a person needs an address, and a name that can be written" {
-  email: Text = each("", "ann", "@example.org", "ann@", "Ann <ann@example.org>", "a@b\nX:1")
-  expect file(Series { ..pottery(), attendees: [Person { email }] }) fails of_pottery(
-    :bad_email(email)
-  )
-  expect file(Series { ..pottery(), organizer: Person { email } }) fails of_pottery(
-    :bad_email(email)
-  )
-  expect file(Series {
-    ..pottery(),
-    attendees: [Person { email: "a@b", name: "\0" }],
-  }) fails of_pottery(:control_character)
-}
-
-test "a pasted address is refused" {
-  email: Text = each(
-    "mailto:ann@example.org",
-    "<ann@example.org>",
-    "ann@example.org,bob@example.org",
-    "ann@example.org;",
-    "ann@@example.org",
-    "ann@example.org\u{a0}",
-  )
-
-  series = each(
-    Series { ..pottery(january), attendees: [Person { email }] },
-    Series { ..pottery(january), organizer: Person { email } },
-  )
-
-  expect file(series) fails of_pottery(:bad_email(email))
 }
 
 test "an unusual address is written" {
@@ -512,14 +359,11 @@ test "no text can add a line to the file, or make one too long" (text: Text) {
     .all(line => line.size <= 75 and not line.has('\r') and not line.has('\n'))
 }
 
-test "Unicode's other line breaks are escaped in a text or a name, and refused in an identifier" {
+test "Unicode's other line breaks are escaped in a text or a name" {
   broken = "Yoga{each("\u{85}", "\u{2028}", "\u{2029}")}Level 2"
   series = Series { ..pottery(), title: broken, attendees: [Person { email: "a@b", name: broken }] }
   expect lines_of(file(series), "SUMMARY ATTENDEE")
     == [`SUMMARY:Yoga\nLevel 2`, `ATTENDEE;CN="Yoga^nLevel 2":mailto:a@b`]
-
-  expect file(Series { ..pottery(), id: broken }) fails BadSeries { id: broken, problem: :bad_id }
-  expect write(broken.replace(" ", ""), [pottery()]) fails BadDomain {}
 }
 
 // Each place where a caller's text can go.

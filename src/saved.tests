@@ -1,5 +1,5 @@
 import ../calendar_file { load, save, update }
-import ./helpers { at, file, file_of, in_full, january, move, pottery }
+import ./helpers { file, file_of, in_full, january, move, pottery }
 
 // No field has its default, even in the first move, and the title needs JSON's escapes.
 fn with_no_defaults() -> Series {

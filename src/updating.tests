@@ -10,6 +10,11 @@ fn updated(earlier: Series, today: Series) -> Series {
   series
 }
 
+fn missing(earlier: Series, now: Str) -> Series {
+  [series] = update([earlier], [], utc(now)) else panic("a missing series stays")
+  series
+}
+
 fn with_two_moves() -> Series {
   Series {
     ..pottery(january),
@@ -19,6 +24,30 @@ fn with_two_moves() -> Series {
       move("2027-01-19T18:00", "2027-01-20T19:00"),
     ],
   }
+}
+
+fn attended_by(email: Str) -> Series {
+  Series { ..pottery(january), attendees: [Person { email }] }
+}
+
+const times = "SEQUENCE DTSTART RRULE RDATE EXDATE RECURRENCE-ID STATUS"
+
+// The revisions, times and statuses in a series' file, with "05T18" for 5 January at 18:00.
+fn outline(series: Series) -> Text {
+  lines_of(file(series), times)
+    .map(line => "{line.replace(";TZID=Europe/Berlin:202701", ":").trim_suffix("0000")}")
+    .join(" ")
+}
+
+const weekly = "DTSTART:05T18 RRULE:FREQ=WEEKLY;BYDAY=TU;COUNT=4"
+
+// What counts as a change
+
+test "today's series come first and a new one is as supplied, and then come the missing ones" {
+  earlier = "a b c d".words().map(id => Series { ..pottery(), id })
+  new = Series { ..with_two_moves(), id: "new" }
+  expect update(earlier, [earlier[2], new, earlier[0]], utc("2028-01-01T00:00"))
+    == [earlier[2], new, earlier[0], earlier[1], earlier[3]]
 }
 
 test "a series keeps its bytes in any order, and a change raises the revision of every event" {
@@ -108,57 +137,7 @@ test "a change to anything that's written raises the revision" {
   expect updated(earlier, today) == Series { ..today, revision: 1, updated: new_year() }
 }
 
-test "today's series come first and a new one is as supplied, and then come the missing ones" {
-  earlier = "a b c d".words().map(id => Series { ..pottery(), id })
-  new = Series { ..with_two_moves(), id: "new" }
-  expect update(earlier, [earlier[2], new, earlier[0]], utc("2028-01-01T00:00"))
-    == [earlier[2], new, earlier[0], earlier[1], earlier[3]]
-}
-
-test "a series at the last revision can't change" {
-  last = Series { ..pottery(january), revision: 2_147_483_647 }
-  renamed = Series { ..last, title: "Clay" }
-  expect updated(last, pottery(january)) == last
-  expect update([last], [renamed], new_year()) fails of_pottery(:revision_at_limit)
-  expect updated(Series { ..last, revision: 2_147_483_646 }, renamed).revision == last.revision
-}
-
-test "an update refuses what writing refuses, in either list" {
-  yoga = Series { ..pottery(), id: "yoga" }
-  (list, problem): (List<Series>, Problem) = each(
-    ([pottery(), yoga, pottery()], :duplicate_id),
-    ([yoga, pottery("")], :no_sessions),
-    ([Series { ..pottery(), time_zone: "Berlin" }], :unknown_time_zone("Berlin")),
-    ([Series { ..pottery(), updated: utc("0000-01-01T00:00") }], :out_of_range),
-    (
-      [Series { ..pottery(), cancelled: [at("2027-01-06T18:00")] }],
-      :no_session_to_cancel(at("2027-01-06T18:00")),
-    ),
-    ([Series { ..pottery(), reminders: [-1s], is_cancelled: true }], :bad_reminder(-1s)),
-  )
-
-  other = each([yoga], [pottery()])
-  expect file_of(list) fails of_pottery(problem)
-  expect update(list, other, new_year()) fails of_pottery(problem)
-  expect update(other, list, new_year()) fails of_pottery(problem)
-}
-
-test "a series can't be given a time of change that can't be written" {
-  too_early = utc("0000-12-31T23:59")
-  expect update([pottery()], [pottery()], too_early) succeeds
-  expect update([pottery()], [pottery(january)], too_early) fails of_pottery(:out_of_range)
-}
-
-const times = "SEQUENCE DTSTART RRULE RDATE EXDATE RECURRENCE-ID STATUS"
-
-// The revisions, times and statuses in a series' file, with "05T18" for 5 January at 18:00.
-fn outline(series: Series) -> Text {
-  lines_of(file(series), times)
-    .map(line => "{line.replace(";TZID=Europe/Berlin:202701", ":").trim_suffix("0000")}")
-    .join(" ")
-}
-
-const weekly = "DTSTART:05T18 RRULE:FREQ=WEEKLY;BYDAY=TU;COUNT=4"
+// Events that are kept
 
 test "an undone move keeps its event, which is cancelled if the session is dropped" {
   moved = Series { ..pottery(january), moves: [move("2027-01-19T18:00", "2027-01-20T19:00")] }
@@ -221,17 +200,7 @@ test "another name for the same zone is a change of zone" {
   ) fails of_pottery(:time_zone_changed)
 }
 
-test "a dropped session isn't kept with a length that can't be written" {
-  last = "9999-12-31T18:00"
-  earlier = Series { ..pottery("9999-12-01T18:00 {last}"), cancelled: [at(last)] }
-  today = Series { ..pottery("9999-12-01T18:00"), length: 24h }
-  expect update([earlier], [today], new_year()) fails of_pottery(:out_of_range)
-}
-
-fn missing(earlier: Series, now: Str) -> Series {
-  [series] = update([earlier], [], utc(now)) else panic("a missing series stays")
-  series
-}
+// Missing series
 
 fn postponed() -> Series {
   Series { ..pottery(january), moves: [move("2027-01-12T18:00", "2027-01-21T18:00")] }
@@ -308,11 +277,56 @@ test "a missing session in the hour that repeats begins the first time round" {
   expect missing(earlier, "2027-10-31T01:00") == earlier
 }
 
+// Refusals
+
+test "an update refuses what writing refuses, in either list" {
+  yoga = Series { ..pottery(), id: "yoga" }
+  (list, problem): (List<Series>, Problem) = each(
+    ([pottery(), yoga, pottery()], :duplicate_id),
+    ([yoga, pottery("")], :no_sessions),
+    ([Series { ..pottery(), time_zone: "Berlin" }], :unknown_time_zone("Berlin")),
+    ([Series { ..pottery(), updated: utc("0000-01-01T00:00") }], :out_of_range),
+    (
+      [Series { ..pottery(), cancelled: [at("2027-01-06T18:00")] }],
+      :no_session_to_cancel(at("2027-01-06T18:00")),
+    ),
+    ([Series { ..pottery(), reminders: [-1s], is_cancelled: true }], :bad_reminder(-1s)),
+  )
+
+  other = each([yoga], [pottery()])
+  expect file_of(list) fails of_pottery(problem)
+  expect update(list, other, new_year()) fails of_pottery(problem)
+  expect update(other, list, new_year()) fails of_pottery(problem)
+}
+
+test "a series at the last revision can't change" {
+  last = Series { ..pottery(january), revision: 2_147_483_647 }
+  renamed = Series { ..last, title: "Clay" }
+  expect updated(last, pottery(january)) == last
+  expect update([last], [renamed], new_year()) fails of_pottery(:revision_at_limit)
+  expect updated(Series { ..last, revision: 2_147_483_646 }, renamed).revision == last.revision
+}
+
 test "a missing series at the last revision is refused only if it would change" {
   last = Series { ..pottery(), revision: 2_147_483_647 }
   expect missing(last, "2027-02-01T00:00") == last
   expect update([last], [], new_year()) fails of_pottery(:revision_at_limit)
 }
+
+test "a series can't be given a time of change that can't be written" {
+  too_early = utc("0000-12-31T23:59")
+  expect update([pottery()], [pottery()], too_early) succeeds
+  expect update([pottery()], [pottery(january)], too_early) fails of_pottery(:out_of_range)
+}
+
+test "a dropped session isn't kept with a length that can't be written" {
+  last = "9999-12-31T18:00"
+  earlier = Series { ..pottery("9999-12-01T18:00 {last}"), cancelled: [at(last)] }
+  today = Series { ..pottery("9999-12-01T18:00"), length: 24h }
+  expect update([earlier], [today], new_year()) fails of_pottery(:out_of_range)
+}
+
+// Correctable faults
 
 fn night(last: Str = "02:30") -> Series {
   starts = "2027-03-14T02:30 2027-03-21T02:30 2027-03-28T{last}"
@@ -320,10 +334,6 @@ fn night(last: Str = "02:30") -> Series {
 }
 
 fn of_night(problem: Problem) -> BadSeries { BadSeries { id: "night", problem } }
-
-fn attended_by(email: Str) -> Series {
-  Series { ..pottery(january), attendees: [Person { email }] }
-}
 
 test "a saved address that's refused stops an update only if today's list doesn't correct it" {
   email: Text = each("mailto:ann@example.org", "Ann <ann@example.org>", "")

@@ -2,6 +2,7 @@
 import zone { LocalTime }
 import ../calendar_file { Series }
 import ./time_zone { TimeZone }
+import ./valid
 
 // The instants from the start of one session to the end of the same or a later one.
 pub data Span { from: Moment, to: Moment }
@@ -9,17 +10,17 @@ pub data Span { from: Moment, to: Moment }
 // Returns the span of all the sessions of a series that has been checked. `instants` has the
 // instant of each of its starts.
 pub fn Span.of(series: Series, instants: [Moment], clocks: TimeZone) -> Span {
+  proved require instants.size > 0 and valid.needs_no_correction(series, clocks)
   proved require every start in series.starts {
     clocks.instant(start) is some(from) and instants.has(from)
   }
 
   claim result.covers_series(series, clocks)
 
-  first = instants.min() else panic("the series has been checked")
-  last = instants.max() else panic("the series has been checked")
-  var span = Span { from: first, to: last + series.length }
+  var span = Span { from: instants[0], to: instants[0] }
+  for from in instants { span = span.joined(Span { from, to: from + series.length }) }
   for move in series.moves {
-    from = clocks.instant(move.to) else panic("the series has been checked")
+    from = clocks.instant_even_if_skipped(move.to)
     span = span.joined(Span { from, to: from + (move.length else series.length) })
   }
 

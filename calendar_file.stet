@@ -21,14 +21,18 @@ import ./src/valid
 pub data Series {
   // Your own key for the series. Apps take a later file with the same key as an update.
   id: Text,
+
+  // What a calendar calls each session, and what its reminders say.
   title: Text,
 
   // An IANA name, such as "Europe/Berlin" or "UTC".
   time_zone: Text,
 
   // When each session starts on that zone's clocks, in any order. A time that they show twice means
-  // the first.
+  // the first. For a Moment, use `Zone.to_local`.
   starts: List<LocalTime>,
+
+  // How long each session lasts, in whole seconds.
   length: Duration,
 
   // When the series last changed. `update` sets this and `revision`, unless the series is new.
@@ -36,9 +40,17 @@ pub data Series {
 
   // Apps may ignore a change unless this is higher than before.
   revision: Revision = 0,
+
+  // Where the sessions take place.
   location: Text = "",
+
+  // Plain text that's shown with every session. It may have several lines.
   description: Text = "",
+
+  // The sessions that have another time, length, title or location. Each can be moved only once.
   moves: List<Move> = [],
+
+  // Who runs the series. The file isn't an invitation, so it asks nobody for a reply.
   organizer: Person? = none,
 
   // Whoever gets the file can read these, so give each customer a file that lists only them.
@@ -51,21 +63,36 @@ pub data Series {
   is_cancelled: Bool = false,
 
   // How long before each session an app should alert the customer, in any order. Each is a whole
-  // number of seconds from zero to 28 days. A session that's cancelled has none.
+  // number of seconds from zero to 28 days (`672h`). A moved session reminds at its new time, and a
+  // cancelled one doesn't.
   reminders: List<Duration> = [],
 }
 
-// An address has one @ with something on each side, and no white space, control character, colon,
-// semicolon, comma or angle bracket.
-pub data Person { email: Text, name: Text = "" }
+// An organizer or an attendee.
+pub data Person {
+  // It needs one @ with something on each side. It may have no control character, colon, semicolon,
+  // comma or angle bracket, and nothing that Unicode counts as white space.
+  email: Text,
 
-// A session that doesn't take place as its series says. `from` is its original start, which stays
-// in the series' `starts`. A field that's left out is the same as in the series.
+  // What an app shows for the address. An empty one is left out.
+  name: Text = "",
+}
+
+// A session that doesn't take place as its series says.
 pub data Move {
+  // Its original start, which stays in the series' `starts`.
   from: LocalTime,
+
+  // When it starts instead, on the same clocks. This may be `from`, to change only what's below.
   to: LocalTime,
+
+  // Its own length, or none for the series'.
   length: Duration? = none,
+
+  // Its own title, or none for the series'.
   title: Text? = none,
+
+  // Its own location, or none for the series'.
   location: Text? = none,
 }
 

@@ -1,14 +1,16 @@
 #!/usr/bin/env python3
-"""Releases the README's first example, which has to print the lines that the README shows."""
-import re
+"""Runs and releases the README's first example, which has to write the lines that the README shows."""
 import tempfile
 from pathlib import Path
 
 import caller
 
 with tempfile.TemporaryDirectory() as folder:
-    printed = caller.run(caller.release(Path(folder), caller.WRITING_EXAMPLE)).splitlines()
+    project = Path(folder)
+    caller.set_up(project, caller.WRITING_EXAMPLE)
+    caller.run(project, caller.WRITING_COMMAND)
+    caller.expect_lines(project / "pottery.ics", caller.WRITTEN_LINES)
 
-shown = re.findall(r"^    ([A-Z-]+[:;].*)$", caller.README, re.MULTILINE)
-remaining = iter(printed)
-assert shown and all(line in remaining for line in shown), printed
+    caller.release(project)
+    caller.run(project, "out/program > released.ics")
+    caller.expect_lines(project / "released.ics", caller.WRITTEN_LINES)

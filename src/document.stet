@@ -110,12 +110,19 @@ fn write_event(edit out: Lines, entry: Entry, event: Event) {
   write_status(edit out, event.is_cancelled)
   write_details(edit out, event, entry.series)
   if not event.is_cancelled { write_alarms(edit out, entry.reminders, event.title) }
-  proof has_the_alarms(out.reading().current, entry, event)
-  proof if event.replaces is none { shows_the_starts(out.reading().current, entry) }
+
+  // These turn the lines that were written into the reminders and starts that they stand for. A
+  // caller's release fails without either (test/caller.py).
   spec written = out.reading().current
+  proof has_the_alarms(written, entry, event)
+  proof if event.replaces is none { shows_the_starts(written, entry) }
+
+  // A caller's release doesn't depend on these three. They stay to prove `says` a part at a time,
+  // so that a change to an event's lines is less likely to bring on a long search.
   prove faithful.belongs_to(written, entry.uid.bytes, entry.series)
   prove faithful.has_details(written, event.length, event.title, event.location)
   prove says(written, entry, event)
+
   out.add(property.marker("END", "VEVENT"))
 }
 

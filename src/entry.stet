@@ -52,12 +52,16 @@ pub fn Entry.events(self) -> List<Event> {
     }
   }
 
-  proof is_in_whole_seconds(self)
   whole = Event.of(@series, @recurrence.first())
   sessions = overrides.of(@series)
+
+  // These show that every event is valid, and a caller's release depends on all four. It fails
+  // without any of the first three, and needs a long search without the last (test/caller.py).
+  proof is_in_whole_seconds(self)
   prove whole.is_valid()
   prove every move in @series.moves { valid.has_valid_texts(move) }
   prove every event in sessions { event.is_valid() }
+
   [whole] + sessions
 }
 
@@ -148,6 +152,8 @@ fn longest_first(reminders: [Duration]) -> List<Duration> {
 
   var sorted = reminders.sorted()
   sorted.dedup()
+
+  // Dropping repeats loses no reminder, and nor does reversing.
   prove every reminder: Duration { sorted.has(reminder) == reminders.has(reminder) }
   prove every at, reminder in sorted { sorted.reversed()[sorted.size - 1 - at] == reminder }
   sorted.reversed()

@@ -37,13 +37,18 @@ pub fn all(earlier: [Series], today: [Series], now: Moment) -> List<Series> {
   }
 
   missing = earlier.filter(series => not todays_ids.has(series.id))
+
+  // The claims speak of today's list, where the code has a set of its ids.
   prove every series in earlier {
     todays_ids.has(series.id) == today.any(other => other.id == series.id)
   }
 
   prove missing == history.missing_from(today, earlier)
+
+  // No missing series could be corrected, so they were checked as writing would check them.
   prove missing.all_distinct(series => series.id)
   prove every series in missing { valid.is_series(series) }
+
   var kept = List<Series>()
   for done, series in missing {
     invariant kept.size == done and every at in 0..done {
@@ -194,12 +199,15 @@ fn continued(earlier: Series, today: Series) -> Series {
   lost = overrides.starts(earlier).filter(start => not with_events.has(start))
   dropped = lost.filter(start => not starts.has(start))
   restored = lost.filter(start => starts.has(start)).map(start => Move { from: start, to: start })
+
+  // No session ends up with two moves.
   prove lost.all_distinct(start => start)
   prove restored.all_distinct(move => move.from)
   prove every move in restored {
     today.starts.has(move.from) and not history.has_event(today, move.from)
   }
 
+  // Each one that lost its event gets one back.
   prove every start in lost {
     dropped.has(start) or restored.any(move => move.from == start)
   }
@@ -230,6 +238,8 @@ fn discontinued(series: Series, now: Moment, clocks: TimeZone) -> Series {
   if series.is_cancelled { return series }
 
   moved_to = Map.of(series.moves, move => (move.from, move.to))
+
+  // This step and the next put the map and the filter in the claims' terms, to spare a long search.
   prove every start: LocalTime {
     (moved_to.get(start) else start) == history.move_of(series, start).to
   }

@@ -60,10 +60,11 @@ proof fn duration_reads_back(wire: [u8], hours: Size, minutes: Size, seconds: Si
 
   claim reader.read_duration(wire) == some(hours * 3600 + minutes * 60 + seconds)
 
-  // The reader takes the three counts off the front, one at a time. No proof depends on the step
-  // for the minutes. It stays because the argument would seem to skip them without it.
+  // The reader takes the three counts off the front, one at a time.
   count_reads_back(unless_zero(hours), 'H', after_hours)
-  count_reads_back(shown_minutes, 'M', after_minutes)  // This comment keeps it from pruning.
+
+  // No proof depends on this step. It stays because the argument would seem to skip the minutes.
+  count_reads_back(shown_minutes, 'M', after_minutes)
   count_reads_back(unless_zero(seconds), 'S', [])
 }
 

@@ -41,9 +41,9 @@ These are the ones that neither SPEC.md nor README.md gives.
   the clocks skip is refused.
 - A text or a name may have no ASCII control character but line breaks and the tab. An id or a domain
   may have no control character of any kind, and no U+2028 or U+2029.
-- Only a start can be moved or cancelled. A session may be moved to another session's time, and
-  cancelling it twice is cancelling it once.
-- A reminder that's out of range is refused even in a cancelled series.
+- A session can be moved only once, but may go to another session's time. Cancelling it twice is
+  cancelling it once.
+- A reminder is a whole number of seconds from zero to 28 days of 24 hours, even in a cancelled series.
 - A series with no sessions is refused, and one bad series fails the whole file. A calendar with no
   series is allowed.
 - A refusal names the first fault: in the domain, and then in each series in turn. Within a series,
@@ -58,7 +58,8 @@ These are the ones that neither SPEC.md nor README.md gives.
   cancelled session counts for the pattern.
 - A CR, CR LF, U+0085, U+2028 or U+2029 in a text or a name is a line break. An empty title, location
   or description is left out.
-- A TRIGGER is a minus sign and the reminder in the form of a length, even for a reminder of zero.
+- An event's alarms come after its other lines. Each has ACTION:DISPLAY, a TRIGGER with a minus sign
+  and the reminder in the form of a length, and a DESCRIPTION.
 
 ### Updating and saving
 - Missing series keep their earlier order. A past session keeps one from being cancelled as a whole,

@@ -124,11 +124,13 @@ DURATION:PT2H
 
 ### When you write a file
 
+- **A moved or cancelled session has to stay in `starts`,** at its original time.
 - **A time that the clocks show twice means the first,** so a session in the repeated hour would be
   shown too early. Write a series that has one in the zone "UTC".
 - **Everyone who gets a file can read its attendees,** so give each customer their own.
-- **An address is never repaired,** so `mailto:ann@example.org` and `<ann@example.org>` are refused.
-  One that's accepted may still not be real.
+- **An address is never repaired.** It needs exactly one @, with something on each side, and may have
+  no white space, control character, colon, semicolon, comma or angle bracket. So
+  `mailto:ann@example.org` and `<ann@example.org>` are refused. One that passes may still not be real.
 - **Some apps ignore the alarms in a file,** so don't rely on a reminder reaching every customer.
 - **A file defines a zone only for the span of its own sessions.** An app that keeps the first
   definition of a zone's name may show a later file's sessions at the wrong time.

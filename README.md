@@ -251,5 +251,5 @@ ends with UNTIL, they assume that 18:00 on one date comes before 18:00 on the ne
 - A refusal names the right `Problem`, and no call panics.
 - Both examples above run as shown, and a program that imports the package can be released.
 
-To check a change, run `stet prove --thorough` and then `stet test --thorough --scripts`.
-[NOTES.md](NOTES.md) has the rules that it has to keep.
+To check a change, run `stet prove --thorough` and then `stet test --thorough --scripts`. Then run
+`slow/release_updating.py`, which they leave out. [NOTES.md](NOTES.md) has the rules to keep.

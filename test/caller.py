@@ -17,7 +17,7 @@ def blocks(kind):
     return re.findall(rf"^```{kind}\n(.*?)^```", README, re.MULTILINE | re.DOTALL)
 
 
-# Between them, the examples call every function of the package. Each has a script of its own.
+# Between them, the examples call every function of the package.
 WRITING_EXAMPLE, UPDATING_EXAMPLE = blocks("stet")
 WRITTEN_LINES, UPDATED_LINES = blocks("ics")
 SETUP_COMMANDS, WRITING_COMMAND = blocks("sh")
@@ -32,6 +32,18 @@ def set_up(project, source):
     """Makes a project with this program. `project` is an empty folder."""
     run(project, SETUP_COMMANDS.replace("DIR", shlex.quote(str(PACKAGE))))
     (project / "src/main.stet").write_text(source)
+
+
+def set_up_updating(project):
+    set_up(project, UPDATING_EXAMPLE)
+    last_limit = "  may run nothing\n"
+    replace_in(project / "package.stet", last_limit, last_limit + UPDATING_LIMITS)
+
+
+def replace_in(path, old, new):
+    text = path.read_text()
+    assert text.count(old) == 1, text
+    path.write_text(text.replace(old, new))
 
 
 def release(project):
@@ -49,3 +61,15 @@ def expect_lines(calendar, shown):
     text = calendar.read_text()
     remaining = iter(text.splitlines())
     assert shown and all(line in remaining for line in shown.splitlines()), text
+
+
+def publish_twice(project, command):
+    """Checks that the second example writes the same file again from the list that it kept."""
+    calendar = project / "classes.ics"
+    run(project, command)
+    expect_lines(calendar, "UID:pottery-42@example.com\nSEQUENCE:0")
+    first = calendar.read_text()
+
+    calendar.unlink()
+    run(project, command)
+    assert calendar.read_text() == first
